@@ -1,0 +1,159 @@
+// One fall, from the moment that she's let go until she's still. It moves in fixed ticks and has no
+// chance in it, so the same wraps and the same pull give the same fall on every screen.
+import math { tau }
+import ./ribbon { Ribbon }
+import ./theater { centimeters, headroom, wings }
+import ./vector { Vector }
+import ./wrap { Wrap }
+
+pub const ticks_a_second = 120
+pub const tick_seconds = 1.0 / 120.0
+pub const widest_pull = 70
+
+// She catches a rose that comes this near to her waist.
+pub const reach = 62.0
+
+const pause_ticks = 84
+const settling_ticks = 240
+const gravity = 1500.0
+const air_drag = 0.1
+
+// How far she's pulled aside, in degrees. Left is negative.
+pub type Pull = Int where -widest_pull <= it <= widest_pull
+
+pub data Rose { place: Vector, is_caught: Bool = false }
+
+pub type Phase = unrolling | paused(ticks_left: Int) | settling(ticks_left: Int) | at_rest | fallen
+
+pub type Drop {
+  pub readonly ribbon: Ribbon,
+  pub readonly pull: Pull,
+  pub readonly roses: List<Rose>,
+  pub readonly phase: Phase = :unrolling,
+  pub readonly ticks: Int = 0,
+  // The ribbon's angle from straight down, and her speed along its arc.
+  pub readonly angle: F64,
+  pub readonly swing: F64 = 0.0,
+  // How fast the ribbon is running off her, in millimeters a second.
+  pub readonly pace: F64 = 0.0,
+}
+  // She never stops with ribbon still round her, or with her feet on the stage.
+  claim if @phase is :settling(_) | :at_rest { @ribbon.came_off.size == @ribbon.went_on.size }
+  claim if @phase is :at_rest { @ribbon.above < headroom }
+
+pub fn Drop.new(take ribbon: Ribbon, pull: Pull, roses: [Vector] = []) -> Drop {
+  Drop { ribbon, pull, roses: roses.map(place => Rose { place }), angle: F64(pull).to_radians() }
+}
+
+pub fn Drop.is_over(self) -> Bool { @phase is :at_rest | :fallen }
+pub fn Drop.is_coming_down(self) -> Bool { @phase is :unrolling | :paused(_) }
+pub fn Drop.place(self) -> Vector { theater.place_of(@ribbon.above, @angle) }
+pub fn Drop.roses_caught(self) -> Size { @roses.count(rose => rose.is_caught) }
+
+// She starts by rolling the way that she swings, and each hitch turns that round.
+pub fn Drop.is_clockwise(self) -> Bool {
+  (@pull <= 0) == (@ribbon.came_off.count(wrap => wrap == :hitch) % 2 == 0)
+}
+
+// How far she has turned from upright, in radians. It's read off the ribbon, so the turns that are
+// seen are the turns that are counted.
+pub fn Drop.rotation(self) -> F64 {
+  wrap = @ribbon.outermost() else return 0.0
+  if not wrap.is_turn { return 0.0 }
+  turned = tau * F64(@ribbon.loosened) / F64(wrap.length)
+  if @is_clockwise() { turned } else { -turned }
+}
+
+pub fn Drop.tick(edit self) {
+  // Falling never changes what was wound, and never takes her back up.
+  claim @ribbon.went_on == old @ribbon.went_on and @ribbon.above >= old @ribbon.above
+
+  // Once it's over, or she has hit the stage, no further turn is counted.
+  claim if old @is_over() { identical(self, old self) }
+  claim if old @phase is :paused(_) { @ribbon.above == old @ribbon.above }
+
+  match @phase {
+    :unrolling => @unroll()
+    :paused(left) => @phase = if left > 1 { :paused(left - 1) } else { :unrolling }
+    :settling(left) => @settle(left)
+    :at_rest | :fallen => return
+  }
+
+  @ticks += 1
+  @sway()
+  @catch_roses()
+  if @is_on_the_stage() { @phase = :fallen }
+}
+
+pub fn Drop.played_out(take self) -> Drop {
+  var drop = self
+  while not drop.is_over() { drop.tick() }
+  drop
+}
+
+fn Drop.unroll(edit self) {
+  proved require @phase == :unrolling
+
+  wrap = @ribbon.outermost() else {
+    @phase = :settling(settling_ticks)
+    return
+  }
+
+  // She takes a moment to reach each wrap's pace, as a yo-yo does.
+  @pace += (F64(wrap.pace) - @pace) * 7.0 * tick_seconds
+  amount = (@pace * tick_seconds).round().to_int_clamped(1, wrap.length)
+  match @ribbon.let_out(amount) {
+    some(:hitch) => @swing = -@swing
+    some(:knot) => {
+      @pace = 0.0
+      @phase = :paused(pause_ticks)
+    }
+    else => {}
+  }
+}
+
+// Her swing fades away over the ticks that are left, so that the audience isn't kept waiting.
+fn Drop.settle(edit self, ticks_left: Int) {
+  proved require @phase is :settling(_)
+
+  if ticks_left > 1 {
+    fade = 1.0 - 2.0 / F64(ticks_left)
+    (@angle, @swing) = (@angle * fade, @swing * fade)
+    @phase = :settling(ticks_left - 1)
+  } else {
+    (@angle, @swing) = (0.0, 0.0)
+    @phase = if @ribbon.above < headroom { :at_rest } else { :fallen }
+  }
+}
+
+// Unlike a real pendulum, she keeps her speed as the ribbon lengthens, so she uses the whole stage.
+fn Drop.sway(edit self) {
+  radius = centimeters(@ribbon.above)
+  @swing -= (gravity * @angle.sin() + @swing * air_drag) * tick_seconds
+  @angle += @swing / radius * tick_seconds
+  if (radius * @angle.sin()).abs() > wings {
+    @angle = (wings / radius).asin().copysign(@angle)
+    @swing = (@swing * 0.5).copysign(-@angle)
+  }
+}
+
+fn Drop.catch_roses(edit self) {
+  place = @place()
+  for edit rose in @roses {
+    if rose.place.distance_to(place) <= reach { rose.is_caught = true }
+  }
+}
+
+fn Drop.is_on_the_stage(self) -> Bool { F64(@ribbon.above) * @angle.cos() >= F64(headroom) }
+
+// Her place at each tick of the way down.
+pub fn Drop.path(take self) -> List<Vector> {
+  var drop = self
+  var path: List<Vector> = [drop.place()]
+  while drop.is_coming_down() {
+    drop.tick()
+    path.push(drop.place())
+  }
+
+  path
+}

@@ -1,0 +1,83 @@
+import ./vector { at }
+
+fn drop_of(wraps: [Wrap], pull: Pull = 0, roses: [Vector] = []) -> Drop {
+  Drop(Ribbon.wound_with(2200, wraps), pull, roses: roses)
+}
+
+fn run_until_off(edit drop: Drop, count: Int) {
+  while drop.ribbon.came_off.size < count { drop.tick() }
+}
+
+test "the same ribbon comes off her arms in one quick turn, and off her waist in three hard ones" {
+  var wide = drop_of([:arms]), narrow = drop_of([:waist, :waist, :waist])
+  run_until_off(edit wide, 1)
+  run_until_off(edit narrow, 3)
+  expect wide.ribbon.above == narrow.ribbon.above
+  expect wide.ticks * 3 < narrow.ticks * 2
+  expect narrow.ticks / 3 < wide.ticks * 2 / 3
+}
+
+test "a hitch reverses both her swing and her spin" {
+  var drop = drop_of([:knees, :hitch, :waist], pull: -40)
+  run_until_off(edit drop, 1)
+  expect drop.swing > 100.0 and drop.is_clockwise()
+  run_until_off(edit drop, 2)
+  expect drop.swing < -100.0 and not drop.is_clockwise()
+  for _ in 0..10 { drop.tick() }
+  expect drop.rotation() < 0.0
+}
+
+test "a slipknot holds her for seven tenths of a second, while she swings on" {
+  var drop = drop_of([:waist, :knot], pull: 40)
+  run_until_off(edit drop, 1)
+  start = drop.place()
+  for _ in 0..84 { drop.tick() }
+  expect drop.ribbon.above == 2500 and drop.place().x < start.x - 100.0
+  drop.tick()
+  expect drop.ribbon.above > 2500
+}
+
+test "she catches the roses that she passes, and no others" {
+  drop = drop_of([:arms, :arms], roses: [at(661.0, 400.0), at(663.0, 400.0), at(600.0, 700.0)])
+  expect drop.played_out().roses.map(rose => rose.is_caught) == [true, false, false]
+}
+
+test "with too much ribbon she hits the stage, and the turn that she was in doesn't count" {
+  drop = drop_of([:arms, :arms, :arms, :arms, :arms]).played_out()
+  expect drop.phase == :fallen and drop.ribbon.came_off.size == 4
+}
+
+test "with nothing wound she only swings" {
+  drop = drop_of([], pull: 70).played_out()
+  expect drop.phase == :at_rest and drop.place() == at(600.0, 310.0)
+}
+
+test "every drop ends, stays in sight, and hits the stage only if too much was wound" (
+  wraps: List<Wrap>,
+  pull: Pull,
+) {
+  var drop = drop_of(wraps + wraps, pull: pull)
+  is_too_long = 2200 + drop.ribbon.wound() >= 7850
+  while not drop.is_over() {
+    drop.tick()
+    expect drop.ticks < 30 * ticks_a_second
+    expect 129.0 < drop.place().x < 1071.0 and 90.0 < drop.place().y < 880.0
+  }
+
+  expect (drop.phase == :fallen) == is_too_long
+}
+
+test "the turns that she's seen to make are the turns that came off" (
+  wraps: List<Wrap>,
+  pull: Pull,
+) {
+  var drop = drop_of(wraps, pull: pull)
+  var seen = 0
+  while not drop.is_over() {
+    before = drop.rotation().abs()
+    drop.tick()
+    if before > tau * 0.9 and drop.rotation() == 0.0 { seen += 1 }
+  }
+
+  expect seen == drop.ribbon.came_off.count(wrap => wrap.is_turn)
+}
