@@ -1,0 +1,108 @@
+// The names that the announcer gives to what she has done. They're read from the wraps that have
+// come right off her, and never from the ones that were only wound.
+import ./ribbon { Ribbon }
+import ./wrap { Wrap }
+
+// The same wrap, several times running. She's going backward after an odd number of hitches.
+pub data Trick { wrap: Wrap, count: Size, is_backward: Bool }
+
+spec fn spelled_out(tricks: [Trick]) -> [Wrap] {
+  tricks.flat_map(trick => range_list(0, trick.count).map(_ => trick.wrap))
+}
+
+pub fn completed(ribbon: Ribbon) -> List<Trick> {
+  // The tricks are exactly what came off her, in order, with nothing added or left out.
+  claim spelled_out(result) == ribbon.came_off
+
+  // A double is never called as two singles, and no trick is made of nothing.
+  claim every i in 1..result.size { result[i - 1].wrap != result[i].wrap }
+  claim every trick in result { trick.count >= 1 }
+
+  // She's never credited with more than she has fallen.
+  claim spelled_out(result).sum(wrap => wrap.length) <= ribbon.above - ribbon.perch
+
+  var tricks = List<Trick>()
+  var is_backward = false
+  for at, wrap in ribbon.came_off {
+    invariant spelled_out(tricks) == ribbon.came_off[..at]
+
+    if tricks.last()?.wrap == some(wrap) {
+      tricks[tricks.size - 1].count += 1
+    } else {
+      tricks.push(Trick { wrap, count: 1, is_backward })
+    }
+
+    if wrap == :hitch { is_backward = not is_backward }
+  }
+
+  tricks
+}
+
+pub table move_name(wrap: Wrap) -> Str {
+  :arms  => "cartwheel"
+  :knees => "somersault"
+  :waist => "twirl"
+  :hitch => "reversal"
+  :knot  => "pause"
+}
+
+pub fn Trick.title(self) -> Text {
+  direction = if @is_backward and @wrap.is_turn { "back " } else { "" }
+  words = "{multiple(@count)}{direction}{move_name(@wrap)}"
+  words[..1].upper_ascii() + words[1..]
+}
+
+fn multiple(count: Size) -> Text {
+  match count {
+    1 => ""
+    2 => "double "
+    3 => "triple "
+    4 => "quadruple "
+    5 => "quintuple "
+    else => "{count}-fold "
+  }
+}
+
+// A famous run of moves, which the crowd may ask for.
+pub table Showpiece | title: Str           | moves: List<Wrap> {
+  windmill          | "The Windmill"       | [:arms, :arms, :arms]
+  spinning_top      | "The Spinning Top"   | [:waist, :waist, :waist, :waist]
+  barrel            | "The Barrel"         | [:knees, :knees, :knees]
+  funnel            | "The Funnel"         | [:arms, :knees, :waist]
+  blossom           | "The Blossom"        | [:waist, :knees, :arms]
+  switchback        | "The Switchback"     | [:knees, :hitch, :knees]
+  boomerang         | "The Boomerang"      | [:arms, :hitch, :arms]
+  hummingbird       | "The Hummingbird"    | [:waist, :knot, :waist]
+  second_thought    | "The Second Thought" | [:knees, :knot, :hitch, :waist]
+}
+
+pub fn Showpiece.was_completed(self, ribbon: Ribbon) -> Bool {
+  claim result == any end in @moves.size..=ribbon.came_off.size {
+    ribbon.came_off[end - @moves.size..end] == @moves
+  }
+
+  for end in 0..=ribbon.came_off.size {
+    if ends_with(ribbon.came_off[..end], @moves) { return true }
+  }
+
+  false
+}
+
+fn ends_with(wraps: [Wrap], ending: [Wrap]) -> Bool {
+  wraps.size >= ending.size and wraps[wraps.size - ending.size..] == ending
+}
+
+pub fn showpieces(ribbon: Ribbon) -> List<Showpiece> {
+  Showpiece.all.filter(piece => piece.was_completed(ribbon))
+}
+
+// What the announcer is saying now, which is about the wrap that last came off.
+pub fn latest_call(ribbon: Ribbon) -> Text? {
+  tricks = completed(ribbon)
+  trick = try tricks.last()
+  if Showpiece.all.first_where(piece => ends_with(ribbon.came_off, piece.moves)) is some(piece) {
+    return "{trick.title()}! {piece.title}!"
+  }
+
+  "{trick.title()}!"
+}

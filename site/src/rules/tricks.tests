@@ -1,0 +1,43 @@
+// A ribbon wound so that she would perform `moves` in order, after she has fallen this far.
+fn fallen(moves: [Wrap], millimeters: Int = 9000) -> Ribbon {
+  var ribbon = Ribbon.wound_with(1000, moves.reversed())
+  for _ in 0..millimeters { _ = ribbon.let_out(1) }
+  ribbon
+}
+
+fn titles(ribbon: Ribbon) -> List<Text> { completed(ribbon).map(trick => trick.title()) }
+
+test "a turn isn't named until its last millimeter is off" {
+  expect latest_call(fallen([:arms, :arms], millimeters: 1199)) is none
+  expect latest_call(fallen([:arms, :arms], millimeters: 1200)) == "Cartwheel!"
+  expect latest_call(fallen([:arms, :arms], millimeters: 2399)) == "Cartwheel!"
+  expect latest_call(fallen([:arms, :arms], millimeters: 2400)) == "Double cartwheel!"
+}
+
+test "turns are backward after one hitch, and forward again after the next" {
+  ribbon =
+    fallen([:knees, :hitch, :knees, :knees, :knot, :arms, :hitch, :waist, :hitch, :hitch, :arms])
+  expect titles(ribbon) == [
+    "Somersault", "Reversal", "Double back somersault", "Pause", "Back cartwheel", "Reversal",
+    "Twirl", "Double reversal", "Cartwheel",
+  ]
+}
+
+test "long runs are counted" {
+  calls = [3, 4, 5, 6, 17].flat_map(count => titles(fallen(List.filled(count, Wrap.waist))))
+  expect calls
+    == ["Triple twirl", "Quadruple twirl", "Quintuple twirl", "6-fold twirl", "17-fold twirl"]
+}
+
+test "a showpiece goes by the order that she performs it in, and has to be finished" {
+  moves: List<Wrap> = [:knot, :arms, :knees, :waist, :waist]
+  expect showpieces(fallen(moves, millimeters: 2599)).is_empty()
+  expect latest_call(fallen(moves, millimeters: 2600)) == "Twirl! The Funnel!"
+  expect latest_call(fallen(moves)) == "Double twirl!"
+  expect showpieces(fallen(moves)) == [Showpiece.funnel]
+  expect showpieces(fallen(moves.reversed())) == [Showpiece.blossom]
+}
+
+test "a showpiece that's interrupted doesn't count" {
+  expect showpieces(fallen([:arms, :arms, :knot, :arms])).is_empty()
+}
