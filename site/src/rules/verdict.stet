@@ -1,0 +1,59 @@
+// How a finished drop is judged.
+import ./drop { Drop }
+import ./ribbon { Ribbon }
+import ./theater { headroom, widest_gap }
+import ./tricks { Showpiece }
+
+// A gap no wider than this earns a star of its own.
+pub const whisker = 150
+
+pub type Stars = Int where 0 <= it <= 3
+
+// A gap is the millimeters between her toes and the stage.
+pub type Landing = too_high(gap: Int) | just_above(gap: Int) | on_the_stage
+
+// Where she'll end up, once all that's wound has come off.
+pub fn landing_of(ribbon: Ribbon) -> Landing {
+  gap = headroom - ribbon.above - ribbon.wound()
+  if gap <= 0 {
+    :on_the_stage
+  } else if gap <= widest_gap {
+    :just_above(gap)
+  } else {
+    :too_high(gap)
+  }
+}
+
+pub data Verdict { landing: Landing, roses_missed: Size, has_request: Bool }
+
+pub fn Verdict.is_a_success(self) -> Bool { @roses_missed == 0 and @landing is :just_above(_) }
+pub fn Verdict.is_by_a_whisker(self) -> Bool { @landing is :just_above(gap) and gap <= whisker }
+
+pub fn Verdict.stars(self) -> Stars {
+  if not @is_a_success() { return 0 }
+  1 + (if @has_request { 1 } else { 0 }) + (if @is_by_a_whisker() { 1 } else { 0 })
+}
+
+// There's no verdict until she's still.
+pub fn judge(drop: Drop, request: Showpiece) -> Verdict? {
+  claim (result is none) == (drop.phase is :unrolling | :paused(_) | :settling(_))
+
+  // She earns stars just when she has every rose, and is at rest within half a meter of the stage.
+  claim if result is some(verdict) {
+    (verdict.stars() > 0)
+      == (drop.phase == :at_rest
+        and 0 < headroom - drop.ribbon.above <= 500
+        and every rose in drop.roses { rose.is_caught })
+  }
+
+  // A fall onto the stage is never applauded, and nor is a showpiece that she didn't finish.
+  claim if result is some(verdict) and drop.phase == :fallen { verdict.stars() == 0 }
+  claim if result is some(verdict) and verdict.stars() == 3 { request.was_completed(drop.ribbon) }
+
+  if not drop.is_over() { return none }
+  Verdict {
+    landing: if drop.phase == :fallen { :on_the_stage } else { landing_of(drop.ribbon) },
+    roses_missed: drop.roses.count(rose => not rose.is_caught),
+    has_request: request.was_completed(drop.ribbon),
+  }
+}
