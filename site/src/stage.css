@@ -1,0 +1,16 @@
+.stage {
+  position: relative;
+  aspect-ratio: 1200 / 1080;
+  border-radius: 6px;
+  overflow: hidden;
+  box-shadow: 0 1.5rem 4rem rgb(0 0 0 / 0.6);
+}
+
+canvas {
+  position: absolute;
+  inset: 0;
+  width: 100%;
+  height: 100%;
+}
+
+canvas[aria-hidden] { pointer-events: none }
