@@ -1,9 +1,10 @@
-import ./rules/acts
+import ./show
 import ./stage { Stage }
 
 view Page() {
   <main class="dark">
     <h1>"The Ribbon Drop"</h1>
-    <Stage act={acts.program[0]}/>
+    <button on.click={show.let_go()}>"Let go"</button>
+    <Stage/>
   </main>
 }

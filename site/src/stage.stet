@@ -1,17 +1,23 @@
 // The stage is three canvases, one over another, so that only the middle one has to be painted on
 // every frame.
 import browser
+import ./motion/acrobat { Acrobat }
+import ./paint/performance { paint_performance }
+import ./show
 import ./paint/pen { fresh }
 import ./paint/proscenium { paint_proscenium }
-import ./paint/roses { paint_hung_rose }
 import ./paint/scenery { paint_scenery }
-import ./rules/acts { Act, Scene }
+import ./rules/acts { Scene }
 import ./rules/theater { height, width }
 
-pub view Stage(act: Act) {
+pub view Stage() {
   <div class="stage">
-    <canvas key={act.scene} aria-hidden="true" on.mount={keep_scenery(element, act.scene)}></canvas>
-    <canvas role="img" aria-label="The stage" on.mount={await animate(element, act)}></canvas>
+    <canvas
+      key={show.act.scene}
+      aria-hidden="true"
+      on.mount={keep_scenery(element, show.act.scene)}
+    ></canvas>
+    <canvas role="img" aria-label="The stage" on.mount={await animate(element)}></canvas>
     <canvas aria-hidden="true" on.mount={keep_proscenium(element)}></canvas>
   </div>
 }
@@ -26,10 +32,14 @@ fn keep_proscenium(canvas: HTMLCanvasElement) {
     .observe(canvas)
 }
 
-fn animate(canvas: HTMLCanvasElement, act: Act) {
+fn animate(canvas: HTMLCanvasElement) {
+  var acrobat = Acrobat(show.drop)
+  var last_frame = await Window.next_frame()
   loop {
     now = await Window.next_frame()
+    acrobat.follow(show.drop, min(now - last_frame, 250.0) / 1000.0)
+    last_frame = now
     pen = fresh(canvas, width, height) else return
-    for rose in act.roses { paint_hung_rose(pen, rose, now / 1000.0) }
+    paint_performance(pen, show.drop, acrobat)
   }
 }

@@ -50,6 +50,15 @@ pub fn Drop.is_coming_down(self) -> Bool { @phase is :unrolling | :paused(_) }
 pub fn Drop.place(self) -> Vector { theater.place_of(@ribbon.above, @angle) }
 pub fn Drop.roses_caught(self) -> Size { @roses.count(rose => rose.is_caught) }
 
+// The wrap that she's performing. A slipknot goes on until its pause is over.
+pub fn Drop.move(self) -> Wrap? {
+  match @phase {
+    :unrolling => @ribbon.outermost()
+    :paused(_) => some(:knot)
+    else => none
+  }
+}
+
 // She starts by rolling the way that she swings, and each hitch turns that round.
 pub fn Drop.is_clockwise(self) -> Bool {
   (@pull <= 0) == (@ribbon.came_off.count(wrap => wrap == :hitch) % 2 == 0)
