@@ -3,7 +3,7 @@
 // above her. So the more that's wound, the further she drops.
 import ./wrap { Wrap, length_of }
 
-pub const ribbon_length = 9000
+pub const ribbon_length = 10_000
 
 // How far below the rigging she waits.
 pub type Perch = Int where 0 < it <= ribbon_length

@@ -1,16 +1,16 @@
 test "winding takes from the tail, and falling gives to the part above her" {
   var ribbon = Ribbon.wound_with(2000, [:waist, :arms])
-  expect (ribbon.above, ribbon.wound(), ribbon.tail) == (2000, 1600, 5400)
+  expect (ribbon.above, ribbon.wound(), ribbon.tail) == (2000, 1600, 6400)
   expect ribbon.let_out(1199) is none
-  expect (ribbon.above, ribbon.wound(), ribbon.tail) == (3199, 401, 5400)
+  expect (ribbon.above, ribbon.wound(), ribbon.tail) == (3199, 401, 6400)
   expect ribbon.let_out(50) == some(Wrap.arms)
   expect ribbon.let_out(5000) == some(Wrap.waist)
   expect ribbon.let_out(5000) is none
-  expect (ribbon.above, ribbon.wound(), ribbon.tail) == (3600, 0, 5400)
+  expect (ribbon.above, ribbon.wound(), ribbon.tail) == (3600, 0, 6400)
 }
 
 test "the last of the tail can be wound, and no more" {
-  var ribbon = Ribbon(8600)
+  var ribbon = Ribbon(9600)
   expect not ribbon.wind(:knees)
   expect ribbon.wind(:waist)
   expect not ribbon.wind(:hitch)
@@ -31,7 +31,7 @@ test "every wrap comes off, last first, however the ribbon is let out" (
   var seen = List<Wrap>()
   while ribbon.wound() > 0 {
     if ribbon.let_out(Int(step) + 1) is some(wrap) { seen.push(wrap) }
-    expect ribbon.wound() + ribbon.free() == 9000
+    expect ribbon.wound() + ribbon.free() == 10_000
   }
 
   expect seen == ribbon.went_on.reversed()
