@@ -1,10 +1,16 @@
-import ./show
+import ./release { Release }
 import ./stage { Stage }
+import ./winding { Winding }
 
 view Page() {
   <main class="dark">
-    <h1>"The Ribbon Drop"</h1>
-    <button on.click={show.let_go()}>"Let go"</button>
-    <Stage/>
+    <header class="bill">
+      <h1>"The Ribbon Drop"</h1>
+    </header>
+    <div class="theater">
+      <Stage/>
+      <Release/>
+    </div>
+    <Winding/>
   </main>
 }

@@ -1,25 +1,21 @@
-import test_tabs { open_tab, role, wait }
+import test_tabs { wait }
+import ./audience { has_a_rose_at, has_her_waist_at, take_a_seat, wind }
 
 with test_tabs
 
 test "the roses are painted where the act has them" {
-  tab = open_tab("/")
-  wait(100ms)
-  stage = role(:img, "The stage")
-  scale = tab.bounding_box(stage).width / 1200.0
-  rose = tab.color_at(stage, 817.0 * scale, 470.0 * scale)
-  expect rose.a == 255 and rose.r > 200 and rose.g < 100
-  expect tab.color_at(stage, 383.0 * scale, 470.0 * scale).a == 0
+  tab = take_a_seat()
+  wait(1s)
+  expect has_a_rose_at(tab, 817.0, 486.0) and has_a_rose_at(tab, 256.0, 662.0)
+  expect not has_a_rose_at(tab, 383.0, 486.0)
 }
 
 test "she falls to just above the stage, and takes the roses with her" {
-  tab = open_tab("/")
-  tab.set_frame_rate(5)
-  stage = role(:img, "The stage")
-  scale = tab.bounding_box(stage).width / 1200.0
+  tab = take_a_seat()
+  wind(tab, "Arms Waist Arms Arms Arms Waist")
+  tab.type("Pull", "-50")
   tab.click("Let go")
   wait(8s)
-  expect tab.color_at(stage, 817.0 * scale, 470.0 * scale).a == 0
-  bodice = tab.color_at(stage, 606.0 * scale, 848.0 * scale)
-  expect bodice.a == 255 and bodice.g > bodice.r
+  expect not has_a_rose_at(tab, 817.0, 486.0) and not has_a_rose_at(tab, 256.0, 662.0)
+  expect has_her_waist_at(tab, 600.0, 870.0)
 }

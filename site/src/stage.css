@@ -3,7 +3,7 @@
   aspect-ratio: 1200 / 1080;
   border-radius: 6px;
   overflow: hidden;
-  box-shadow: 0 1.5rem 4rem rgb(0 0 0 / 0.6);
+  box-shadow: 0 0 1.5rem rgb(0 0 0 / 0.6);
 }
 
 canvas {

@@ -1,6 +1,7 @@
 // Shorthand for the canvas, which all the painting shares.
 import browser
 import math { tau }
+import ../rules/wrap { Wrap }
 import ../rules/vector { Vector }
 
 pub type Pen = CanvasRenderingContext2D
@@ -13,6 +14,15 @@ pub const ribbon_shade = "#9c1024"
 
 pub const serif =
   "'Iowan Old Style', 'Palatino Linotype', Palatino, Georgia, 'Liberation Serif', serif"
+
+// Each wrap has one color, on its button, in the list and along the chalk line.
+pub table color_of(wrap: Wrap) -> Literal {
+  :arms  => "#ffd873"
+  :knees => "#8fe8b8"
+  :waist => "#9bd4ff"
+  :hitch => "#ff9d6e"
+  :knot  => "#e3b3ff"
+}
 
 // Wipes the canvas, matches it to the screen's pixels, and returns a pen on which it's `width`
 // wide.

@@ -1,0 +1,40 @@
+// What the page's tests share.
+import test_tabs { BrowserTab, TestColor, css, open_tab, role }
+
+pub fn stage() -> Text { role(:img, "The stage") }
+
+// Few frames make a drop quick to test, and don't change where she goes.
+pub fn take_a_seat() -> BrowserTab {
+  tab = open_tab("/")
+  tab.set_frame_rate(5)
+  tab
+}
+
+// Takes off what she's wearing, and winds these on in order.
+pub fn wind(tab: BrowserTab, wraps: Str) {
+  if tab.is_enabled("Unwind all") { tab.click("Unwind all") }
+  for wrap in wraps.words() { tab.click(role(:button, wrap)) }
+}
+
+pub fn listed(tab: BrowserTab, selector: Str = ".cue b") -> Text {
+  tab.texts(css(selector)).join(" ")
+}
+
+// These two take a place in the theater's own centimeters.
+pub fn paint_at(tab: BrowserTab, x: F64, y: F64) -> TestColor {
+  scale = tab.bounding_box(stage()).width / 1200.0
+  tab.color_at(stage(), x * scale, y * scale)
+}
+
+// Her bodice is the only solid teal that moves.
+pub fn has_her_waist_at(tab: BrowserTab, x: F64, y: F64) -> Bool {
+  [-12.0, -6.0, 0.0, 6.0, 12.0].any(aside => {
+    color = paint_at(tab, x + aside, y - 22.0)
+    color.a == 255 and color.g > color.r + 40
+  })
+}
+
+pub fn has_a_rose_at(tab: BrowserTab, x: F64, y: F64) -> Bool {
+  color = paint_at(tab, x, y - 16.0)
+  color.a == 255 and color.r > 150 and color.g < 100
+}

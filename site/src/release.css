@@ -1,0 +1,23 @@
+.release {
+  position: relative;
+  display: flex;
+  align-items: center;
+  gap: 0.75rem;
+}
+
+input { flex: 1; min-width: 0 }
+
+.angle {
+  width: 6em;
+  color: var(--muted-foreground);
+  font-size: 0.875rem;
+  font-variant-numeric: tabular-nums;
+  white-space: nowrap;
+}
+
+button {
+  width: 8.5rem;
+  height: 2.75rem;
+  font: 600 1.125rem var(--font-heading);
+  white-space: nowrap;
+}

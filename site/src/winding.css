@@ -1,0 +1,101 @@
+.winding {
+  display: grid;
+  grid-template-rows: auto minmax(9rem, 1fr) auto;
+  gap: 0.75rem;
+  min-height: 0;
+}
+
+.choices {
+  display: grid;
+  grid-template-columns: 1fr 1fr;
+  gap: 0.4rem;
+  margin-top: 0.5rem;
+}
+
+.choice {
+  display: grid;
+  gap: 0;
+  justify-content: start;
+  height: auto;
+  padding: 0.35rem 0.6rem;
+  border: 1px solid color-mix(in srgb, var(--tint) 45%, transparent);
+  background: color-mix(in srgb, var(--tint) 10%, var(--background));
+  line-height: 1.25;
+  text-align: start;
+  touch-action: manipulation;
+
+  &:hover:enabled { background: color-mix(in srgb, var(--tint) 22%, var(--background)) }
+}
+
+b { color: var(--tint); font-weight: 600 }
+small { color: var(--muted-foreground); font-size: 0.75rem; font-weight: 400 }
+
+.wraps {
+  display: grid;
+  grid-template-rows: auto 1fr;
+  min-height: 0;
+
+  header { display: flex; align-items: center; justify-content: space-between }
+}
+
+.scroller {
+  overflow-y: auto;
+  padding: 0.25rem;
+  border-radius: var(--radius);
+  background: rgb(0 0 0 / 0.25);
+
+  p { padding: 0.75rem; font-size: 0.875rem }
+}
+
+.scroller :global(ul) { gap: 2px }
+
+.scroller :global(li) {
+  min-height: 0;
+  padding: 0;
+  gap: 0;
+  border: 0;
+  background: var(--card);
+}
+
+.scroller :global(li > button) { width: 1.5rem; height: 1.65rem; min-height: 0; padding: 0.35rem 0.45rem }
+
+.cue {
+  display: flex;
+  flex: 1;
+  align-items: center;
+  gap: 0.5rem;
+  padding-inline-start: 0.5rem;
+  border-inline-start: 3px solid var(--tint);
+  font-size: 0.875rem;
+  transition: opacity 0.2s, background 0.2s;
+
+  button { width: 1.75rem; height: 1.65rem; min-height: 0; margin-inline-start: auto; padding: 0 }
+  &.running { background: color-mix(in srgb, var(--tint) 25%, transparent) }
+  &.off { opacity: 0.5 }
+}
+
+.gauge { display: grid; gap: 0.25rem }
+
+.bar {
+  display: flex;
+  align-items: center;
+  height: 0.75rem;
+
+  span { height: 4px; background: var(--ribbon) }
+
+  .wound {
+    height: 100%;
+    border-radius: 3px;
+    background: repeating-linear-gradient(105deg, var(--ribbon) 0 5px, #8a0d20 5px 7px);
+  }
+}
+
+.sum { color: var(--muted-foreground); font-size: 0.8125rem; font-variant-numeric: tabular-nums }
+
+.forecast {
+  font-size: 0.9375rem;
+  font-weight: 600;
+
+  &.good { color: var(--gold) }
+  &.bad { color: #ff8f8f }
+}

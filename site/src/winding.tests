@@ -1,0 +1,58 @@
+import test_tabs { css, wait }
+import ./audience { has_her_waist_at, listed, take_a_seat, wind }
+
+with test_tabs
+
+test "the last wrap on is at the top, and the gauge follows the winding" {
+  tab = take_a_seat()
+  wind(tab, "")
+  expect listed(tab) == "" and listed(tab, selector: ".sum") == "0 cm wound + 10.00 m free = 10 m"
+  wind(tab, "Arms Knees Hitch Waist Slipknot")
+  expect listed(tab) == "Slipknot Waist Hitch Knees Arms"
+  expect tab.is_visible("2.80 m wound + 7.20 m free = 10 m")
+  expect tab.is_visible("She'll stop 2.85 m up. Wind more.")
+  for _ in 0..2 { tab.click("Arms") }
+  expect tab.is_visible("She'll stop 45 cm above the stage.")
+  tab.click("Knees")
+  expect tab.is_visible("Too much! She'll hit the stage.")
+}
+
+test "a wrap that the tail is too short for can't be chosen" {
+  tab = take_a_seat()
+  wind(tab, "Arms Arms Arms Arms Arms Arms Hitch")
+  expect tab.is_disabled("Arms") and tab.is_disabled("Knees") and tab.is_enabled("Waist")
+  tab.click("Waist")
+  expect tab.is_disabled("Hitch") and tab.is_visible("7.80 m wound + 2.20 m free = 10 m")
+}
+
+test "a wrap can be moved or removed" {
+  tab = take_a_seat()
+  wind(tab, "Arms Knees Hitch Waist")
+  tab.press_in("Move Waist", "space")
+  for key in ["down", "down", "space"] { tab.press(key) }
+  expect listed(tab) == "Hitch Knees Waist Arms"
+  tab.click("Remove wrap 2")
+  expect listed(tab) == "Hitch Waist Arms"
+}
+
+test "the list is crossed off from the top as she falls, and the figures still add up" {
+  tab = take_a_seat()
+  wind(tab, "Arms Arms Knees Waist")
+  tab.click("Let go")
+  wait(1800ms)
+  expect listed(tab, selector: ".cue.off b") == "Waist Knees"
+  expect listed(tab, selector: ".cue.running b") == "Arms"
+  figures = listed(tab, selector: ".sum").words().filter_map(word => word.to_float())
+  expect 1.2 < figures[0] < 2.4 and (figures[0] + figures[1]).is_near(10.0, 0.001)
+}
+
+test "winding in mid-fall hoists her up first" {
+  tab = take_a_seat()
+  wind(tab, "Arms Arms Knees")
+  tab.click("Let go")
+  wait(1500ms)
+  tab.click("Waist")
+  wait(2s)
+  expect listed(tab) == "Waist Knees Arms Arms" and tab.count(css(".cue.off")) == 0
+  expect tab.is_visible("Let go") and has_her_waist_at(tab, 600.0, 310.0)
+}
