@@ -2,7 +2,7 @@
 import ../rules/theater { floor }
 import ../rules/vector { Vector, at }
 
-const links = 36
+const links = 28
 
 pub type Streamer { pub readonly points: List<Vector>, speeds: List<Vector> }
 
@@ -15,19 +15,32 @@ pub fn Streamer.new(from: Vector, length: F64) -> Streamer {
 
 // `clock` only sets the breeze.
 pub fn Streamer.follow(edit self, from: Vector, length: F64, clock: F64, seconds: F64) {
-  @points[0] = from
-  for i in 1..=links {
-    breeze = 190.0 * (clock * 2.1 - F64(i) * 0.3).sin()
-    @speeds[i] += (at(breeze, 1100.0) - @speeds[i] * 3.2) * seconds
-    drifted = @points[i] + @speeds[i] * seconds
-    held = within(drifted, @points[i - 1], length / F64(links))
-    landed = at(held.x, min(held.y, floor + F64(i % 3) * 3.0))
-    @speeds[i] = (landed - @points[i]) / seconds
+  var moved = List.filled_by(links + 1, i => {
+    breeze = 220.0 * (clock * 2.1 - F64(i) * 0.3).sin()
+    @points[i] + (@speeds[i] + (at(breeze, 1300.0) - @speeds[i] * 3.0) * seconds) * seconds
+  })
 
-    // The link above feels the tug. Without this, the chain would whip about for ever.
-    @speeds[i - 1] += (drifted - held) * (0.9 / seconds)
+  tighten(edit moved, from, length / F64(links))
+  for i, point in moved {
+    landed = at(point.x, min(point.y, floor + F64(i % 3) * 3.0))
+    @speeds[i] = (landed - @points[i]) / seconds
     @points[i] = landed
   }
+}
+
+// Neighbors share the strain for a few rounds, and then any stretch that's left is taken out.
+fn tighten(edit points: List<Vector>, from: Vector, link: F64) {
+  for _ in 0..30 {
+    points[0] = from
+    for i in 1..=links {
+      excess = (points[i] - within(points[i], points[i - 1], link)) * 0.5
+      points[i] -= excess
+      points[i - 1] += excess
+    }
+  }
+
+  points[0] = from
+  for i in 1..=links { points[i] = within(points[i], points[i - 1], link) }
 }
 
 fn within(point: Vector, anchor: Vector, length: F64) -> Vector {
