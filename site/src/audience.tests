@@ -20,7 +20,12 @@ pub fn listed(tab: BrowserTab, selector: Str = ".cue b") -> Text {
   tab.texts(css(selector)).join(" ")
 }
 
-// These two take a place in the theater's own centimeters.
+// The rest take a place in the theater's own centimeters.
+pub fn point_at(tab: BrowserTab, x: F64, y: F64) {
+  scale = tab.bounding_box(stage()).width / 1200.0
+  tab.point_at(stage(), x * scale, y * scale)
+}
+
 pub fn paint_at(tab: BrowserTab, x: F64, y: F64) -> TestColor {
   scale = tab.bounding_box(stage()).width / 1200.0
   tab.color_at(stage(), x * scale, y * scale)

@@ -16,6 +16,7 @@ live waiting = Drop(@rehearsal.ribbon(), @rehearsal.pull, roses: @act.roses)
 pub live drop = @performance else @waiting
 pub live is_waiting = @performance is none
 pub live is_falling = @performance is some(falling) and not falling.is_over()
+pub live path = @waiting.path()
 pub live landing = verdict.landing_of(@waiting.ribbon)
 
 // Any change brings her back up first, so nothing is ever wound in mid-air.

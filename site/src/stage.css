@@ -14,3 +14,7 @@ canvas {
 }
 
 canvas[aria-hidden] { pointer-events: none }
+
+/* A finger that moves sideways pulls her, and one that moves up or down scrolls the page. */
+canvas[role="img"] { cursor: grab; touch-action: pan-y }
+canvas.held { cursor: grabbing }

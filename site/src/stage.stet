@@ -2,7 +2,8 @@
 // every frame.
 import browser
 import ./motion/acrobat { Acrobat }
-import ./paint/performance { paint_performance }
+import ./paint/performance { paint_marks, paint_performance }
+import ./pulling
 import ./show
 import ./paint/pen { fresh }
 import ./paint/proscenium { paint_proscenium }
@@ -17,7 +18,16 @@ pub view Stage() {
       aria-hidden="true"
       on.mount={keep_scenery(element, show.act.scene)}
     ></canvas>
-    <canvas role="img" aria-label="The stage" on.mount={await animate(element)}></canvas>
+    <canvas
+      role="img"
+      aria-label="The stage"
+      class.held={pulling.is_pulling}
+      on.mount={await animate(element)}
+      on.pointerdown={pulling.press(event)}
+      on.pointermove={pulling.drag(event)}
+      on.pointerup={pulling.release(event)}
+      on.pointercancel={pulling.cancel()}
+    ></canvas>
     <canvas aria-hidden="true" on.mount={keep_proscenium(element)}></canvas>
   </div>
 }
@@ -40,6 +50,7 @@ fn animate(canvas: HTMLCanvasElement) {
     acrobat.follow(show.drop, min(now - last_frame, 250.0) / 1000.0)
     last_frame = now
     pen = fresh(canvas, width, height) else return
+    paint_marks(pen, show.drop, show.path, show.rehearsal.known_ticks())
     paint_performance(pen, show.drop, acrobat)
   }
 }

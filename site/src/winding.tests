@@ -46,6 +46,14 @@ test "the list is crossed off from the top as she falls, and the figures still a
   expect 1.2 < figures[0] < 2.4 and (figures[0] + figures[1]).is_near(10.0, 0.001)
 }
 
+test "a slipknot is the running wrap for as long as she's paused" {
+  tab = take_a_seat()
+  wind(tab, "Arms Slipknot")
+  tab.click("Let go")
+  wait(900ms)
+  expect listed(tab, selector: ".cue.running b") == "Slipknot"
+}
+
 test "winding in mid-fall hoists her up first" {
   tab = take_a_seat()
   wind(tab, "Arms Arms Knees")

@@ -4,43 +4,49 @@ import ../rules/vector { Vector, at }
 
 const links = 28
 
-pub type Streamer { pub readonly points: List<Vector>, speeds: List<Vector> }
+pub type Streamer { beads: List<Vector>, speeds: List<Vector>, link: F64 }
 
 pub fn Streamer.new(from: Vector, length: F64) -> Streamer {
+  link = length / F64(links)
   Streamer {
-    points: List.filled_by(links + 1, i => from + at(0.0, length * F64(i) / F64(links))),
+    beads: List.filled_by(links + 1, i => from + at(0.0, link * F64(i))),
     speeds: List.filled(links + 1, Vector {}),
+    link,
   }
 }
 
 // `clock` only sets the breeze.
 pub fn Streamer.follow(edit self, from: Vector, length: F64, clock: F64, seconds: F64) {
+  @link = length / F64(links)
   var moved = List.filled_by(links + 1, i => {
     breeze = 220.0 * (clock * 2.1 - F64(i) * 0.3).sin()
-    @points[i] + (@speeds[i] + (at(breeze, 1300.0) - @speeds[i] * 3.0) * seconds) * seconds
+    @beads[i] + (@speeds[i] + (at(breeze, 1300.0) - @speeds[i] * 3.0) * seconds) * seconds
   })
 
-  tighten(edit moved, from, length / F64(links))
-  for i, point in moved {
-    landed = at(point.x, min(point.y, floor + F64(i % 3) * 3.0))
-    @speeds[i] = (landed - @points[i]) / seconds
-    @points[i] = landed
+  for _ in 0..30 { share_strain(edit moved, from, @link) }
+  for i, bead in moved {
+    landed = at(bead.x, min(bead.y, floor + F64(i % 3) * 3.0))
+    @speeds[i] = (landed - @beads[i]) / seconds
+    @beads[i] = landed
   }
 }
 
-// Neighbors share the strain for a few rounds, and then any stretch that's left is taken out.
-fn tighten(edit points: List<Vector>, from: Vector, link: F64) {
-  for _ in 0..30 {
-    points[0] = from
-    for i in 1..=links {
-      excess = (points[i] - within(points[i], points[i - 1], link)) * 0.5
-      points[i] -= excess
-      points[i - 1] += excess
-    }
+fn share_strain(edit beads: List<Vector>, from: Vector, link: F64) {
+  for i in 1..=links {
+    excess = (beads[i] - within(beads[i], beads[i - 1], link)) * 0.5
+    beads[i] -= excess
+    beads[i - 1] += excess
   }
 
-  points[0] = from
-  for i in 1..=links { points[i] = within(points[i], points[i - 1], link) }
+  beads[0] = from
+}
+
+// The chain is always a little stretched. That's taken out only for painting, since feeding it back
+// keeps the chain wriggling for ever.
+pub fn Streamer.points(self) -> List<Vector> {
+  var points = copy @beads
+  for i in 1..=links { points[i] = within(points[i], points[i - 1], @link) }
+  points
 }
 
 fn within(point: Vector, anchor: Vector, length: F64) -> Vector {
@@ -52,8 +58,8 @@ test "the tail never stretches, and comes to hang below her" (jumps: List<u8>) {
   var tail = Streamer(at(600.0, 300.0), 200.0)
   for x in jumps.map(x => F64(x) * 4.0) + List.filled(600, 600.0) {
     tail.follow(at(x, 300.0), 200.0, 0.0, 1.0 / 120.0)
-    expect tail.points[links].distance_to(at(x, 300.0)) < 200.001
+    expect tail.points()[links].distance_to(at(x, 300.0)) < 200.001
   }
 
-  expect tail.points[links].y > 490.0
+  expect tail.points()[links].y > 490.0
 }

@@ -18,7 +18,7 @@ pub fn Routine.drop(self, roses: [Vector] = []) -> Drop {
 // Where she is at each of these percentages of her time on the way down.
 pub fn Routine.places_at(self, percentages: [Int]) -> List<Vector> {
   path = @drop().path()
-  percentages.map(percent => path[(path.size - 1) * percent / 100])
+  percentages.map(percent => path[(path.size - 1) * percent / 100].place)
 }
 
 pub data Act {

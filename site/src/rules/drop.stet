@@ -155,14 +155,15 @@ fn Drop.catch_roses(edit self) {
 
 fn Drop.is_on_the_stage(self) -> Bool { F64(@ribbon.above) * @angle.cos() >= F64(headroom) }
 
-// Her place at each tick of the way down.
-pub fn Drop.path(take self) -> List<Vector> {
-  var drop = self
-  var path: List<Vector> = [drop.place()]
-  while drop.is_coming_down() {
-    drop.tick()
-    path.push(drop.place())
-  }
+pub data Step { place: Vector, wrap: Wrap? }
 
-  path
+// Where she is and what she's doing, at each tick of the way down.
+pub fn Drop.path(take self) -> List<Step> {
+  var drop = self
+  var path = List<Step>()
+  loop {
+    path.push(Step { place: drop.place(), wrap: drop.move() })
+    if not drop.is_coming_down() { return path }
+    drop.tick()
+  }
 }

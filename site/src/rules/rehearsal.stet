@@ -26,6 +26,9 @@ pub fn Rehearsal.ribbon(self) -> Ribbon {
   Ribbon.wound_with(@perch, @cues.map(cue => cue.wrap))
 }
 
+// How much of her path the chalk line shows. It's two seconds at first, and each drop adds to it.
+pub fn Rehearsal.known_ticks(self) -> Int { 240 + 150 * @drops_made }
+
 pub fn Rehearsal.has_room_for(self, wrap: Wrap) -> Bool {
   @perch + @cues.sum(cue => cue.wrap.length) + wrap.length <= ribbon_length
 }

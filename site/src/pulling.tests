@@ -1,0 +1,79 @@
+import test_tabs { BrowserTab, wait }
+import ./audience { has_her_waist_at, paint_at, point_at, stage, take_a_seat, wind }
+
+with test_tabs
+
+fn drag_to(tab: BrowserTab, x: F64, y: F64) {
+  point_at(tab, 600.0, 310.0)
+  tab.pointer_down()
+  point_at(tab, x, y)
+}
+
+test "she follows the pointer, no further than 70 degrees, and falls when it's let go" {
+  tab = take_a_seat()
+  wind(tab, "Arms Arms")
+  drag_to(tab, 1150.0, 100.0)
+  expect tab.is_visible("70° right")
+  point_at(tab, 300.0, 390.0)
+  wait(1s)
+  expect tab.is_visible("45° left") and has_her_waist_at(tab, 450.0, 246.0)
+  expect tab.is_visible("Let go")
+  tab.pointer_up()
+  expect tab.is_visible("Hoist her up")
+}
+
+test "a click on the stage doesn't drop her" {
+  tab = take_a_seat()
+  drag_to(tab, 603.0, 310.0)
+  tab.pointer_up()
+  expect tab.is_visible("Let go") and tab.is_visible("Straight down")
+}
+
+test "Escape puts her back, and letting go afterward does nothing" {
+  tab = take_a_seat()
+  tab.type("Pull", "20")
+  drag_to(tab, 300.0, 390.0)
+  tab.press("escape")
+  tab.pointer_up()
+  expect tab.is_visible("Let go") and tab.is_visible("20° right")
+}
+
+test "a second finger is ignored, and a touch that's interrupted puts her back" {
+  tab = take_a_seat()
+  scale = tab.bounding_box(stage()).width / 1200.0
+  tab.finger_down(stage(), 600.0 * scale, 390.0 * scale)
+  tab.finger_move(stage(), 900.0 * scale, 390.0 * scale)
+  tab.finger_down(stage(), 200.0, 300.0, finger: 2)
+  tab.finger_move(stage(), 100.0, 300.0, finger: 2)
+  tab.finger_up(finger: 2)
+  expect tab.is_visible("45° right") and tab.is_visible("Let go")
+  tab.cancel_touch()
+  expect tab.is_visible("Straight down") and tab.is_visible("Let go")
+}
+
+// Whether there's a dot in the color of an arm wrap, straight below the rigging at about `y`.
+fn has_chalk_near(tab: BrowserTab, y: F64) -> Bool {
+  [0.0, 3.0, 6.0].any(down => {
+    color = paint_at(tab, 600.0, y + down)
+    color.a > 200 and color.r > 180 and color.g > 150 and color.b < 130
+  })
+}
+
+test "the chalk line reaches further after each drop" {
+  tab = take_a_seat()
+  wind(tab, "Arms Arms Arms Arms Arms Arms")
+  wait(1s)
+  expect has_chalk_near(tab, 500.0) and not has_chalk_near(tab, 700.0)
+  tab.click("Let go")
+  tab.click("Hoist her up")
+  wait(1s)
+  expect has_chalk_near(tab, 700.0) and not has_chalk_near(tab, 860.0)
+}
+
+test "the mark for her toes is as high as the forecast says" {
+  tab = take_a_seat()
+  wind(tab, "Arms Arms Knees")
+  wait(1s)
+  expect tab.is_visible("She'll stop 2.55 m up. Wind more.")
+  expect paint_at(tab, 635.0, 705.0).a > 200 and paint_at(tab, 635.0, 695.0).a < 100
+}
