@@ -1,5 +1,5 @@
 // What the page's tests share.
-import test_tabs { BrowserTab, TestColor, css, open_tab, role }
+import test_tabs { BrowserTab, TestColor, becomes_true, css, open_tab, role }
 
 pub fn stage() -> Text { role(:img, "The stage") }
 
@@ -14,6 +14,14 @@ pub fn take_a_seat() -> BrowserTab {
 pub fn wind(tab: BrowserTab, wraps: Str) {
   if tab.is_enabled("Unwind all") { tab.click("Unwind all") }
   for wrap in wraps.words() { tab.click(role(:button, wrap)) }
+}
+
+// Winds her, lets her go, and waits for the review.
+pub fn perform(tab: BrowserTab, wraps: Str, pull: Int) {
+  wind(tab, wraps)
+  tab.type("Pull", "{pull}")
+  tab.click("Let go")
+  expect becomes_true(15s, () => tab.count(css(".review")) == 1)
 }
 
 pub fn listed(tab: BrowserTab, selector: Str = ".cue b") -> Text {

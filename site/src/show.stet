@@ -2,7 +2,7 @@
 import ./rules/acts
 import ./rules/drop { Drop, Pull, tick_seconds, widest_pull }
 import ./rules/rehearsal { Rehearsal }
-import ./rules/verdict
+import ./rules/verdict { judge, landing_of }
 import ./rules/wrap { Wrap }
 
 pub live act = acts.program[0]
@@ -17,7 +17,8 @@ pub live drop = @performance else @waiting
 pub live is_waiting = @performance is none
 pub live is_falling = @performance is some(falling) and not falling.is_over()
 pub live path = @waiting.path()
-pub live landing = verdict.landing_of(@waiting.ribbon)
+pub live landing = landing_of(@waiting.ribbon)
+pub live verdict = judge(@drop, @act.request)
 
 // Any change brings her back up first, so nothing is ever wound in mid-air.
 fn rearrange(change: fn(edit Rehearsal)) {

@@ -1,5 +1,6 @@
 .stage {
   position: relative;
+  container-type: inline-size;
   aspect-ratio: 1200 / 1080;
   border-radius: 6px;
   overflow: hidden;

@@ -1,6 +1,7 @@
 // The stage is three canvases, one over another, so that only the middle one has to be painted on
 // every frame.
 import browser
+import ./announcer { Announcer, Review }
 import ./motion/acrobat { Acrobat }
 import ./paint/performance { paint_marks, paint_performance }
 import ./pulling
@@ -29,6 +30,8 @@ pub view Stage() {
       on.pointercancel={pulling.cancel()}
     ></canvas>
     <canvas aria-hidden="true" on.mount={keep_proscenium(element)}></canvas>
+    <Announcer/>
+    if show.verdict is some(verdict) { <Review verdict={verdict}/> }
   </div>
 }
 

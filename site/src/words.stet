@@ -1,6 +1,7 @@
 // How the page puts things into words.
-import ./rules/drop { Pull }
-import ./rules/verdict { Landing }
+import ./rules/drop { Drop, Pull }
+import ./rules/tricks
+import ./rules/verdict { Landing, Verdict }
 
 pub fn distance(millimeters: Int) -> Text {
   cm = (millimeters + 5) / 10
@@ -21,4 +22,41 @@ pub fn forecast(landing: Landing) -> Text {
     :just_above(gap) => "She'll stop {distance(gap)} above the stage."
     :on_the_stage => "Too much! She'll hit the stage."
   }
+}
+
+pub fn announcement(drop: Drop) -> Text {
+  if drop.phase == :fallen { return "Oh dear! Is there a carpenter in the house?" }
+  if drop.phase == :at_rest { return "Voilà!" }
+  if drop.ticks > 0 {
+    return tricks.latest_call(drop.ribbon) else "And she's away!"
+  }
+
+  if drop.ribbon.wound() == 0 { return "Ladies and gentlemen, first we wind the ribbon." }
+  if drop.pull == 0 { "Drag her to one side, and let go!" } else { "Silence, please…" }
+}
+
+pub fn headline(verdict: Verdict) -> Text {
+  if verdict.landing == :on_the_stage { return "Clonk!" }
+  ["Not quite", "Brava!", "Brava! Brava!", "Bravissima!"][verdict.stars()]
+}
+
+pub fn all_roses(count: Size) -> Text {
+  if count == 2 { "both roses" } else { "all {count} roses" }
+}
+
+pub fn summary(verdict: Verdict, rose_count: Size) -> Text {
+  caught = rose_count - verdict.roses_missed
+  roses = match caught {
+    0 => "no roses"
+    _ if caught == rose_count => all_roses(rose_count)
+    else => "{caught} of {rose_count} roses"
+  }
+
+  ending = match verdict.landing {
+    :too_high(gap) => "stopped {distance(gap)} up, which is too high"
+    :just_above(gap) => "stopped {distance(gap)} above the stage"
+    :on_the_stage => "hit the stage"
+  }
+
+  "She caught {roses}, and {ending}."
 }

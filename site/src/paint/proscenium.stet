@@ -1,5 +1,6 @@
 // The front of the toy theater: its curtains, columns, crest and footlights.
 import browser
+import ./ringmaster { paint_ringmaster }
 import ../rules/theater { height, rigging, width }
 import ../rules/vector { at }
 import ./pen {
@@ -19,6 +20,7 @@ pub fn paint_proscenium(pen: Pen) {
   lintel(pen)
   apron(pen)
   pulley(pen)
+  paint_ringmaster(pen)
 }
 
 fn side_curtain(pen: Pen) {
@@ -101,8 +103,4 @@ fn apron(pen: Pen) {
 
   fill(pen, "M0 {apron_top}H{width}V{height}H0Z", lacquer)
   stroke(pen, "M0 {apron_top + 2.0}H{width}M0 {height - 3.0}H{width}", gold, 5.0)
-  mirrored(pen, width, () => {
-    stroke(pen, "M24 1016H150V1060H24Z", dark_gold, 2.5)
-    fill(pen, "M87 1024l26 14-26 14-26-14Z", dark_gold)
-  })
 }

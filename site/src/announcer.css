@@ -1,0 +1,90 @@
+/* The announcer's words are written along the front of the stage. */
+.announcer {
+  position: absolute;
+  inset: 92.6% 3% 0.6% 15%;
+  display: grid;
+  place-items: center;
+  padding-inline-end: 9%;
+  color: var(--cream);
+  font: italic max(0.8125rem, 2.9cqw) / 1.05 var(--font-heading);
+  text-align: center;
+  pointer-events: none;
+}
+
+.call {
+  color: #ffdf8e;
+  font-size: 1.15em;
+  font-style: normal;
+  font-weight: 700;
+  animation: pop 0.22s ease-out;
+}
+
+.review {
+  position: absolute;
+  inset: 12% 0 auto;
+  display: grid;
+  justify-items: center;
+  gap: 0.5rem;
+  width: min(27rem, 92%);
+  margin-inline: auto;
+  padding: 1.1rem 1.25rem 1.25rem;
+  border-radius: 4px;
+  outline: 1px solid #b48a3a;
+  outline-offset: -6px;
+  background: var(--cream);
+  box-shadow: 0 0.75rem 2rem rgb(0 0 0 / 0.5);
+  color: #33203f;
+  text-align: center;
+  animation: pop 0.3s ease-out;
+
+  &.low { inset: auto 0 10% }
+  h2 { color: #b3122a; font-size: 1.75rem; line-height: 1 }
+}
+
+.stars {
+  color: #ddcfb2;
+  font-size: 1.75rem;
+  line-height: 1;
+
+  .earned { color: #cf8f0a }
+}
+
+.summary { font-size: 0.9375rem; line-height: 1.35 }
+
+.tricks {
+  display: flex;
+  flex-wrap: wrap;
+  justify-content: center;
+  gap: 0.25rem;
+  max-height: 5rem;
+  margin: 0;
+  padding: 0;
+  overflow-y: auto;
+  list-style: none;
+
+  li {
+    margin: 0;
+    padding: 0.05rem 0.5rem;
+    border-radius: 1rem;
+    background: #efdfbd;
+    font: italic 0.9375rem / 1.35 var(--font-heading);
+  }
+
+  .showpiece { background: #3a2466; color: #ffdf8e }
+}
+
+.buttons {
+  display: flex;
+  gap: 0.5rem;
+  margin-top: 0.25rem;
+
+  button:not(.primary) { border: 1px solid #b48a3a; background: none; color: inherit }
+}
+
+@keyframes pop {
+  from { opacity: 0; transform: scale(0.85) }
+}
+
+@media (prefers-reduced-motion: reduce) {
+  .call, .review { animation: none }
+}
