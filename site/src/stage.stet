@@ -4,6 +4,9 @@ import browser
 import ./announcer { Announcer, Review }
 import ./motion/acrobat { Acrobat }
 import ./paint/performance { paint_marks, paint_performance }
+import ./motion/petals { Petals }
+import ./paint/roses { paint_petals }
+import ./rules/drop { Drop }
 import ./pulling
 import ./show
 import ./paint/pen { fresh }
@@ -47,13 +50,31 @@ fn keep_proscenium(canvas: HTMLCanvasElement) {
 
 fn animate(canvas: HTMLCanvasElement) {
   var acrobat = Acrobat(show.drop)
+  var petals = Petals()
+  var last_seen = show.drop
   var last_frame = await Window.next_frame()
   loop {
     now = await Window.next_frame()
-    acrobat.follow(show.drop, min(now - last_frame, 250.0) / 1000.0)
-    last_frame = now
+    seconds = min(now - last_frame, 250.0) / 1000.0
+    scatter_petals(edit petals, last_seen)
+    (last_frame, last_seen) = (now, show.drop)
+    acrobat.follow(show.drop, seconds)
+    petals.drift(seconds)
+
     pen = fresh(canvas, width, height) else return
     paint_marks(pen, show.drop, show.path, show.rehearsal.known_ticks())
     paint_performance(pen, show.drop, acrobat)
+    paint_petals(pen, petals.all)
   }
+}
+
+fn scatter_petals(edit petals: Petals, last_seen: Drop) {
+  if show.is_waiting { petals.clear() }
+  for rose in show.drop.roses {
+    if rose.is_caught and not last_seen.roses.has(rose) { petals.burst(rose.place) }
+  }
+
+  verdict = show.verdict else return
+  if last_seen.is_over() or Window.matches_media("(prefers-reduced-motion: reduce)") { return }
+  petals.shower(50 * verdict.stars())
 }

@@ -16,6 +16,8 @@ pub fn Acrobat.new(drop: Drop) -> Acrobat {
   Acrobat { place: drop.place(), tail: Streamer(drop.place(), centimeters(drop.ribbon.tail)) }
 }
 
+pub fn Acrobat.waist(self) -> Vector { @place - @puppet.hub.turned(@puppet.rotation) }
+
 pub fn Acrobat.follow(edit self, drop: Drop, seconds: F64) {
   // The springs need short steps, however slow the screen is.
   steps = (seconds * 120.0).ceil().to_int_clamped(0, 60)
@@ -32,5 +34,5 @@ fn Acrobat.step(edit self, drop: Drop, seconds: F64) {
   @puppet.take_pose(pose_in(drop), shift.x / seconds + 50.0 * (@clock * 1.6).sin(), seconds)
   rotation = if drop.phase == :fallen { 0.0 } else { drop.rotation() - drop.angle * 0.45 }
   @puppet.turn_to(rotation, seconds)
-  @tail.follow(@place, centimeters(drop.ribbon.tail), @clock, seconds)
+  @tail.follow(@waist(), centimeters(drop.ribbon.tail), @clock, seconds)
 }

@@ -3,6 +3,7 @@ import ../motion/puppet { Puppet }
 import ../rules/vector { Vector, at }
 import ../rules/wrap { Wrap }
 import ./pen { Pen, cream, dot, fill, gold, oval, placed, ribbon_red, stroke }
+import ./roses { paint_bouquet }
 import ./ribbons { paint_bow, paint_coils, paint_hitch }
 
 const wood = "#f0c88e"
@@ -11,7 +12,7 @@ const edge = "#6b4020"
 const hair = "#4a2616"
 const costume = "#35b0ab"
 
-pub fn paint_doll(pen: Pen, place: Vector, puppet: Puppet, wraps: [Wrap]) {
+pub fn paint_doll(pen: Pen, place: Vector, puppet: Puppet, wraps: [Wrap], roses: Size = 0) {
   placed(pen, place, turn: puppet.rotation, () => placed(pen, -puppet.hub, () => {
     knees = count_of(:knees, wraps)
     leg(pen, at(-6.5, 14.0), puppet.angle(:left_hip), puppet.angle(:left_knee), knees)
@@ -21,7 +22,7 @@ pub fn paint_doll(pen: Pen, place: Vector, puppet: Puppet, wraps: [Wrap]) {
       pen,
       Vector {},
       puppet.angle(:spine),
-      () => upper_body(pen, puppet, count_of(:arms, wraps)),
+      () => upper_body(pen, puppet, count_of(:arms, wraps), roses),
     )
     paint_coils(pen, count_of(:waist, wraps), across: 19.0, room: 24.0)
     ties(pen, wraps)
@@ -64,12 +65,20 @@ fn leg(pen: Pen, hip: Vector, hip_angle: F64, knee_angle: F64, coils: Size) {
   })
 }
 
-fn arm(pen: Pen, shoulder: Vector, shoulder_angle: F64, elbow_angle: F64, coils: Size) {
+fn arm(
+  pen: Pen,
+  shoulder: Vector,
+  shoulder_angle: F64,
+  elbow_angle: F64,
+  coils: Size,
+  roses: Size = 0,
+) {
   bent(pen, shoulder, shoulder_angle, () => {
     limb(pen, 23.0, 4.2, 3.3)
     placed(pen, at(0.0, 12.0), () => paint_coils(pen, coils, across: 10.0, room: 17.0))
     bent(pen, at(0.0, 23.0), elbow_angle, () => {
       limb(pen, 19.0, 3.4, 2.3)
+      placed(pen, at(0.0, 26.0), turn: -2.0, () => paint_bouquet(pen, roses))
       carved(pen, "M-2.2 20Q-5 25 0 31Q5 25 2.2 20Z", wood)
       placed(pen, at(0.0, 11.0), () => paint_coils(pen, coils, across: 8.5, room: 15.0))
     })
@@ -86,12 +95,19 @@ fn skirt(pen: Pen) {
   for x in [-11.0, -4.0, 4.0, 11.0] { dot(pen, at(x, 13.5 - x.abs() * 0.2), 1.2, gold) }
 }
 
-fn upper_body(pen: Pen, puppet: Puppet, coils: Size) {
+fn upper_body(pen: Pen, puppet: Puppet, coils: Size, roses: Size) {
   bent(pen, at(0.0, -44.0), puppet.angle(:neck), () => head(pen))
   carved(pen, "M-14-41Q0-48 14-41L9-14H-9Z", wood)
   carved(pen, "M-13-34Q-6-39 0-32Q6-39 13-34Q12-18 7 2H-7Q-12-18-13-34Z", costume)
   stroke(pen, "M-4-28l8 5-8 5 8 5M4-28l-8 5 8 5-8 5", gold, 1.0)
-  arm(pen, at(-14.5, -39.0), puppet.angle(:left_shoulder), puppet.angle(:left_elbow), coils)
+  arm(
+    pen,
+    at(-14.5, -39.0),
+    puppet.angle(:left_shoulder),
+    puppet.angle(:left_elbow),
+    coils,
+    roses: roses,
+  )
   arm(pen, at(14.5, -39.0), puppet.angle(:right_shoulder), puppet.angle(:right_elbow), coils)
   if coils > 0 {
     stroke(pen, "M-24-41Q0-30 24-41", ribbon_red, 1.6 + F64(coils) * 0.6)

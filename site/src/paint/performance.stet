@@ -30,9 +30,9 @@ pub fn paint_performance(pen: Pen, drop: Drop, acrobat: Acrobat) {
     if not rose.is_caught { paint_hung_rose(pen, rose.place, acrobat.clock) }
   }
 
-  paint_ribbon(pen, taut(rigging, acrobat.place), 9.0, 0.0)
+  paint_ribbon(pen, taut(rigging, acrobat.waist()), 9.0, 0.0)
   paint_ribbon(pen, acrobat.tail.points(), 8.0, acrobat.clock * 1.5)
-  paint_doll(pen, acrobat.place, acrobat.puppet, drop.ribbon.still_on())
+  paint_doll(pen, acrobat.place, acrobat.puppet, drop.ribbon.still_on(), roses: drop.roses_caught())
 }
 
 // Her shadow draws in and darkens as she nears the boards.
