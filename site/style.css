@@ -47,3 +47,13 @@ main {
 main > .winding { contain: size; min-height: 36rem }
 
 .theater { display: grid; align-content: center; gap: 0.75rem }
+
+.bill { display: grid; align-content: start; gap: 1rem }
+
+h1 {
+  color: var(--cream);
+  font-size: 2rem;
+  line-height: 1;
+
+  em { color: #ff4d5f }
+}

@@ -38,6 +38,7 @@
   animation: pop 0.3s ease-out;
 
   &.low { inset: auto 0 10% }
+  header { display: flex; align-items: center; gap: 0.75rem }
   h2 { color: #b3122a; font-size: 1.75rem; line-height: 1 }
 }
 

@@ -17,8 +17,10 @@ pub view Review(verdict: Verdict) {
 
   // The card keeps out of her way.
   <section class="review" class.low={show.drop.place().y < 590.0} aria-label="Review">
-    <h2>{words.headline(verdict)}</h2>
-    if verdict.is_a_success() { <StarRow stars={verdict.stars()}/> }
+    <header>
+      <h2>{words.headline(verdict)}</h2>
+      if verdict.is_a_success() { <StarRow stars={verdict.stars()}/> }
+    </header>
     <p class="summary" role="alert">{words.summary(verdict, show.act.roses.size)}</p>
     <ul class="tricks" aria-label="Tricks completed">
       for i, name in @names key i { <li>{name}</li> }
@@ -31,6 +33,9 @@ pub view Review(verdict: Verdict) {
       <button class.primary={not verdict.is_a_success()} on.click={show.hoist()}>
         "Try again"
       </button>
+      if verdict.is_a_success() {
+        <button class="primary" on.click={show.open_act(show.act_number + 1)}>"Next act"</button>
+      }
     </div>
   </section>
 }

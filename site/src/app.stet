@@ -1,3 +1,4 @@
+import ./playbill { Playbill }
 import ./pulling
 import ./release { Release }
 import ./stage { Stage }
@@ -5,9 +6,10 @@ import ./winding { Winding }
 
 view Page() {
   <main class="dark" on.keydown.escape={pulling.cancel()}>
-    <header class="bill">
-      <h1>"The Ribbon Drop"</h1>
-    </header>
+    <div class="bill">
+      <header><h1>"The " <em>"Ribbon"</em> " Drop"</h1></header>
+      <Playbill/>
+    </div>
     <div class="theater">
       <Stage/>
       <Release/>

@@ -1,13 +1,21 @@
 // The state of the show: the act, how she's wound and pulled, and the drop that's under way.
-import ./rules/acts
+import storage
+import ./rules/acts { Act }
+import ./rules/progress { Progress }
 import ./rules/drop { Drop, Pull, tick_seconds, widest_pull }
 import ./rules/rehearsal { Rehearsal }
-import ./rules/verdict { judge, landing_of }
+import ./rules/verdict { Stars, judge, landing_of }
 import ./rules/wrap { Wrap }
 
-pub live act = acts.program[0]
+live saved = storage.slot("progress", Progress {})
+pub live progress = @saved.value
 
-pub var rehearsal = Rehearsal(acts.program[0].answer.perch)
+pub var act_number = min(@saved.value.first_unwon(), acts.program.size - 1)
+pub live act = acts.program[@act_number]
+
+// Each act keeps its own winding, from the first time that it's changed.
+var rehearsals = Map<Int, Rehearsal>()
+pub live rehearsal = @rehearsals.get(@act_number) else opening(@act_number, @act)
 
 // This is none until she's let go, and stays after she has stopped.
 var performance: Drop? = none
@@ -20,10 +28,28 @@ pub live path = @waiting.path()
 pub live landing = landing_of(@waiting.ribbon)
 pub live verdict = judge(@drop, @act.request)
 
+// The first act is partly wound, so that a newcomer's first drag is rewarded with a tumble.
+fn opening(number: Int, chosen: Act) -> Rehearsal {
+  var fresh = Rehearsal(chosen.answer.perch)
+  if number == 0 {
+    for wrap in [Wrap.waist, Wrap.arms, Wrap.arms] { fresh.wind(wrap) }
+  }
+
+  fresh
+}
+
+pub fn open_act(number: Int) {
+  if number == @act_number { return }
+  hoist()
+  @act_number = number.clamp(0, acts.program.size - 1)
+}
+
 // Any change brings her back up first, so nothing is ever wound in mid-air.
 fn rearrange(change: fn(edit Rehearsal)) {
   hoist()
-  change(edit @rehearsal)
+  var changed = @rehearsal
+  change(edit changed)
+  @rehearsals[@act_number] = changed
 }
 
 pub fn wind(wrap: Wrap) {
@@ -43,8 +69,8 @@ pub fn hoist() { @performance = none }
 
 pub fn let_go() {
   if not @is_waiting { return }
+  rearrange(it => it.drops_made += 1)
   @performance = @waiting
-  @rehearsal.drops_made += 1
 }
 
 task fall {
@@ -62,5 +88,12 @@ task fall {
       unspent -= tick_seconds
       if edit @performance is some(falling) { falling.tick() }
     }
+
+    if @verdict is some(verdict) { record(verdict.stars()) }
   }
+}
+
+fn record(stars: Stars) {
+  number = @act_number
+  if stars > 0 { @saved.change(it => it.record(number, stars)) }
 }

@@ -1,4 +1,5 @@
 // How the page puts things into words.
+import ./rules/acts { Routine }
 import ./rules/drop { Drop, Pull }
 import ./rules/tricks
 import ./rules/verdict { Landing, Verdict }
@@ -59,4 +60,9 @@ pub fn summary(verdict: Verdict, rose_count: Size) -> Text {
   }
 
   "She caught {roses}, and {ending}."
+}
+
+pub fn prompt(answer: Routine) -> Text {
+  wraps = answer.moves.reversed().map(wrap => wrap.title.lower_ascii())
+  "Wind {wraps.join(", ")}. Then pull her {pull(answer.pull)}."
 }

@@ -1,0 +1,82 @@
+// The list of acts, and what the chosen one asks for.
+import widgets/tabs
+import ./paint/pen { color_of }
+import ./rules/acts { program }
+import ./rules/theater { widest_gap }
+import ./rules/tricks { move_name }
+import ./rules/verdict { whisker }
+import ./show
+import ./words
+
+const numerals: List<Text> = ["I", "II", "III", "IV", "V", "VI", "VII", "VIII"]
+
+pub view Playbill() {
+  <div class="playbill">
+    <tabs.Tabs
+      id="acts"
+      aria-label="Acts"
+      items={List.filled_by(program.size, i => i)}
+      selected={show.act_number}
+      on.select={show.open_act(value)}
+    >
+      view label(number) { <ActLabel number={number}/> }
+    </tabs.Tabs>
+    <tabs.Panel id="acts">
+      <div class="act">
+        <h2>{show.act.title}</h2>
+        <p class="advice">{show.act.advice}</p>
+        <Goals/>
+        <Prompter key={show.act_number}/>
+      </div>
+    </tabs.Panel>
+  </div>
+}
+
+view ActLabel(number: Int) {
+  live stars = show.progress.stars_for(number)
+
+  <span class="numeral" aria-hidden="true">{numerals[number]}</span>
+  <span class="won" aria-hidden="true">"{"★".repeat(@stars)}{"·".repeat(3 - @stars)}"</span>
+  <span class="sr-only">"Act {number + 1}, {@stars.with_noun("star", "stars")}"</span>
+}
+
+view Goals() {
+  live success = if show.verdict is some(verdict) and verdict.is_a_success() {
+    some(verdict)
+  } else {
+    none
+  }
+
+  <ul class="goals" aria-label="Stars to earn">
+    <Goal is_met={@success is not none}>
+      "Catch {words.all_roses(show.act.roses.size)}, and stop within {words.distance(widest_gap)} of the stage."
+    </Goal>
+    <Goal is_met={@success?.has_request else false}>
+      "Do it with " <b>{show.act.request.title}</b> ": "
+      for i, wrap in show.act.request.moves key i {
+        if i > 0 { ", " }
+        <span style.color={color_of(wrap)}>{move_name(wrap)}</span>
+      }
+      "."
+    </Goal>
+    <Goal is_met={@success?.is_by_a_whisker() else false}>
+      "Do it by a whisker: {words.distance(whisker)} or less."
+    </Goal>
+  </ul>
+}
+
+view Goal(is_met: Bool, children: view()) {
+  <li class.met={is_met}>
+    <span class="star" role="img" aria-label={if is_met { "Earned" } else { "Not earned" }}>
+      if is_met { "★" } else { "☆" }
+    </span>
+    <span class="goal">children()</span>
+  </li>
+}
+
+view Prompter() {
+  <details>
+    <summary>"Stuck? Ask the prompter"</summary>
+    <p class="prompt">{words.prompt(show.act.answer)}</p>
+  </details>
+}

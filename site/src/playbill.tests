@@ -1,0 +1,61 @@
+import test_tabs { css, open_blank_tab, role, wait }
+import ./audience { has_a_rose_at, listed, perform, take_a_seat, wind }
+
+with test_tabs
+
+test "the first act opens partly wound, and says what its stars are for" {
+  tab = take_a_seat()
+  expect listed(tab) == "Arms Arms Waist"
+  expect tab.texts(css(".goal")) == [
+    "Catch both roses, and stop within 50 cm of the stage.",
+    "Do it with The Windmill: cartwheel, cartwheel, cartwheel.",
+    "Do it by a whisker: 15 cm or less.",
+  ]
+}
+
+test "the best stars outlast a worse drop and a reload" {
+  set_time_limit(2m)
+  tab = take_a_seat()
+  perform(tab, "Arms Arms Arms Arms Waist", -55)
+  expect tab.is_visible("She caught both roses, and stopped 45 cm above the stage.")
+  expect listed(tab, selector: ".star") == "★ ★ ☆"
+  perform(tab, "", 0)
+  expect listed(tab, selector: ".star") == "☆ ☆ ☆"
+  tab.reload()
+  expect tab.is_visible(role(:tab, "Act 1, 2 stars")) and tab.is_visible("The Slow Waltz")
+}
+
+test "following the prompter wins an act, and Next act moves on" {
+  set_time_limit(2m)
+  tab = take_a_seat()
+  tab.click(role(:tab, "Act 4, 0 stars"))
+  tab.click(css("summary"))
+  expect tab.is_visible(
+    "Wind knees, arms, waist, knees, hitch, knees, waist, waist, knees. Then pull her 55° left."
+  )
+  perform(tab, "Knees Arms Waist Knees Hitch Knees Waist Waist Knees", -55)
+  tab.click("Next act")
+  expect tab.is_visible(role(:tab, "Act 4, 3 stars")) and tab.is_visible("Hold Your Breath")
+  expect listed(tab) == "" and listed(tab, selector: ".prompt") == ""
+}
+
+test "leaving an act in mid-fall earns nothing, and each act keeps its own winding" {
+  tab = take_a_seat()
+  wind(tab, "Arms Waist Arms Arms Arms Waist")
+  tab.type("Pull", "-50")
+  tab.click("Let go")
+  wait(4s)
+  tab.click(role(:tab, "Act 2, 0 stars"))
+  wait(3s)
+  expect listed(tab) == "" and has_a_rose_at(tab, 359.0, 396.0)
+  expect tab.is_visible(role(:tab, "Act 2, 0 stars"))
+  tab.click(role(:tab, "Act 1, 0 stars"))
+  expect listed(tab) == "Waist Arms Arms Arms Waist Arms" and tab.is_visible("50° left")
+}
+
+test "saved stars that make no sense are ignored" {
+  tab = open_blank_tab()
+  tab.store(:local, "progress", `{"best":{"0":9}}`)
+  tab.visit("/")
+  expect tab.is_visible(role(:tab, "Act 1, 0 stars")) and tab.is_visible("First Steps")
+}

@@ -1,0 +1,29 @@
+// The stars that the player has earned, which are saved in the browser.
+import json { Json }
+import ./verdict { Stars }
+
+// The key is an act's number, counting from 0.
+pub data Progress { best: Map<Int, Stars> = Map() }
+pub Progress is Json
+
+pub fn Progress.stars_for(self, act: Int) -> Stars { @best.get(act) else 0 }
+
+pub fn Progress.record(edit self, act: Int, stars: Stars) {
+  // A worse drop never takes away a star, from this act or any other.
+  claim every other: Int { @stars_for(other) >= old @stars_for(other) }
+  claim @stars_for(act) == max(stars, old @stars_for(act))
+
+  if stars > @stars_for(act) { @best[act] = stars }
+}
+
+pub fn Progress.first_unwon(self, from: Size = 0) -> Size {
+  var act = from
+  while @stars_for(act) > 0 { act += 1 }
+  act
+}
+
+test "the first act that's still to be won is found, past any that were" {
+  var progress = Progress {}
+  for (act, stars) in [(0, 2), (1, 0), (2, 1), (3, 3)] { progress.record(act, stars) }
+  expect progress.first_unwon() == 1 and progress.first_unwon(from: 2) == 4
+}
