@@ -24,6 +24,7 @@
 }
 
 .playbill :global([role="tab"][aria-selected="true"]) { border-color: var(--gold); background: #3a2466 }
+.playbill :global([role="tab"]:last-child) { grid-column: span 2 }
 .playbill :global([role="tabpanel"]) { margin: 0; padding: 0 }
 
 .numeral { color: var(--cream); font: 600 0.9375rem / 1.2 var(--font-heading) }

@@ -11,11 +11,18 @@ import ./words
 const numerals: List<Text> = ["I", "II", "III", "IV", "V", "VI", "VII", "VIII"]
 
 pub view Playbill() {
+  // The last tab is the encore that's open, or else the first that's still to be won.
+  live encore = if show.act_number >= program.size {
+    show.act_number
+  } else {
+    show.progress.first_unwon(from: program.size)
+  }
+
   <div class="playbill">
     <tabs.Tabs
       id="acts"
       aria-label="Acts"
-      items={List.filled_by(program.size, i => i)}
+      items={List.filled_by(program.size, i => i) + [@encore]}
       selected={show.act_number}
       on.select={show.open_act(value)}
     >
@@ -33,11 +40,17 @@ pub view Playbill() {
 }
 
 view ActLabel(number: Int) {
+  live name = if number < program.size {
+    "Act {number + 1}"
+  } else {
+    "Encore {number - program.size + 1}"
+  }
+
   live stars = show.progress.stars_for(number)
 
-  <span class="numeral" aria-hidden="true">{numerals[number]}</span>
+  <span class="numeral" aria-hidden="true">{numerals.get(number) else "Encore"}</span>
   <span class="won" aria-hidden="true">"{"★".repeat(@stars)}{"·".repeat(3 - @stars)}"</span>
-  <span class="sr-only">"Act {number + 1}, {@stars.with_noun("star", "stars")}"</span>
+  <span class="sr-only">"{@name}, {@stars.with_noun("star", "stars")}"</span>
 }
 
 view Goals() {

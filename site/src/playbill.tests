@@ -1,4 +1,5 @@
 import test_tabs { css, open_blank_tab, role, wait }
+import ./rules/encore
 import ./audience { has_a_rose_at, listed, perform, take_a_seat, wind }
 
 with test_tabs
@@ -58,4 +59,17 @@ test "saved stars that make no sense are ignored" {
   tab.store(:local, "progress", `{"best":{"0":9}}`)
   tab.visit("/")
   expect tab.is_visible(role(:tab, "Act 1, 0 stars")) and tab.is_visible("First Steps")
+}
+
+test "winning an encore leads to another" {
+  set_time_limit(2m)
+  tab = take_a_seat()
+  tab.click(role(:tab, "Encore 1, 0 stars"))
+  answer = encore.act_numbered(8).answer
+  perform(tab, answer.moves.reversed().map(wrap => wrap.title).join(" "), answer.pull)
+  expect tab.is_visible(role(:tab, "Encore 1, 3 stars"))
+  tab.click("Next act")
+  expect tab.is_visible(role(:heading, "Encore 2"))
+  tab.click(role(:tab, "Act 1, 0 stars"))
+  expect tab.is_visible(role(:tab, "Encore 2, 0 stars"))
 }

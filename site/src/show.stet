@@ -1,6 +1,7 @@
 // The state of the show: the act, how she's wound and pulled, and the drop that's under way.
 import storage
 import ./rules/acts { Act }
+import ./rules/encore { act_numbered }
 import ./rules/progress { Progress }
 import ./rules/drop { Drop, Pull, tick_seconds, widest_pull }
 import ./rules/rehearsal { Rehearsal }
@@ -10,8 +11,8 @@ import ./rules/wrap { Wrap }
 live saved = storage.slot("progress", Progress {})
 pub live progress = @saved.value
 
-pub var act_number = min(@saved.value.first_unwon(), acts.program.size - 1)
-pub live act = acts.program[@act_number]
+pub var act_number: Size = @saved.value.first_unwon()
+pub live act = act_numbered(@act_number)
 
 // Each act keeps its own winding, from the first time that it's changed.
 var rehearsals = Map<Int, Rehearsal>()
@@ -38,10 +39,10 @@ fn opening(number: Int, chosen: Act) -> Rehearsal {
   fresh
 }
 
-pub fn open_act(number: Int) {
+pub fn open_act(number: Size) {
   if number == @act_number { return }
   hoist()
-  @act_number = number.clamp(0, acts.program.size - 1)
+  @act_number = number
 }
 
 // Any change brings her back up first, so nothing is ever wound in mid-air.
