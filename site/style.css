@@ -18,7 +18,7 @@
 
 body { background: radial-gradient(ellipse at 50% 35%, #2c1d45, #110b1d 75%) fixed #110b1d }
 
-p { margin: 0 }
+h1, h2, p { margin: 0 }
 h1, h2 { font-family: var(--font-heading) }
 h2 { color: var(--cream); font-size: 1.0625rem }
 

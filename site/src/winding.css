@@ -5,22 +5,27 @@
   min-height: 0;
 }
 
-.choices {
+.spools {
   display: grid;
-  grid-template-columns: 1fr 1fr;
-  gap: 0.4rem;
-  margin-top: 0.5rem;
+  grid-template-columns: minmax(0, 1fr) auto;
+  align-items: center;
+  gap: 0.5rem;
+
+  h2 { grid-column: 1 / -1 }
 }
+
+.choices { display: grid; gap: 0.25rem }
 
 .choice {
   display: grid;
   gap: 0;
   justify-content: start;
   height: auto;
-  padding: 0.35rem 0.6rem;
+  min-height: 0;
+  padding: 0.15rem 0.5rem;
   border: 1px solid color-mix(in srgb, var(--tint) 45%, transparent);
   background: color-mix(in srgb, var(--tint) 10%, var(--background));
-  line-height: 1.25;
+  line-height: 1.15;
   text-align: start;
   touch-action: manipulation;
 

@@ -1,6 +1,7 @@
 // The controls for winding her, the list of her wraps, and where the ribbon has got to.
 import icons { Icon }
 import extra/sortable { Sortable }
+import ./close_up { CloseUp }
 import ./paint/pen { color_of }
 import ./rules/ribbon { ribbon_length }
 import ./rules/tricks { move_name }
@@ -12,8 +13,11 @@ pub view Winding() {
   <section class="winding" aria-label="Winding">
     <div class="spools">
       <h2>"Wind the ribbon"</h2>
+      <CloseUp/>
       <div class="choices">
-        for wrap in Wrap.all { <WindButton wrap={wrap}/> }
+        for wrap in [Wrap.arms, Wrap.waist, Wrap.knees, Wrap.hitch, Wrap.knot] {
+          <WindButton wrap={wrap}/>
+        }
       </div>
     </div>
     <Wraps/>
@@ -23,7 +27,7 @@ pub view Winding() {
 
 view WindButton(wrap: Wrap) {
   <button
-    class="choice choice-{wrap.name}"
+    class="choice"
     style.--tint={color_of(wrap)}
     aria-label={wrap.title}
     disabled={not show.rehearsal.has_room_for(wrap)}

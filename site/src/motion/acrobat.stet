@@ -2,7 +2,7 @@
 import ../rules/drop { Drop }
 import ../rules/theater { centimeters }
 import ../rules/vector { Vector }
-import ./puppet { Puppet, pose_in }
+import ./puppet { Puppet, pose_in, short_steps }
 import ./streamer { Streamer }
 
 pub type Acrobat {
@@ -19,9 +19,7 @@ pub fn Acrobat.new(drop: Drop) -> Acrobat {
 pub fn Acrobat.waist(self) -> Vector { @place - @puppet.hub.turned(@puppet.rotation) }
 
 pub fn Acrobat.follow(edit self, drop: Drop, seconds: F64) {
-  // The springs need short steps, however slow the screen is.
-  steps = (seconds * 120.0).ceil().to_int_clamped(0, 60)
-  for _ in 0..steps { @step(drop, seconds / F64(steps)) }
+  for step in short_steps(seconds) { @step(drop, step) }
 }
 
 fn Acrobat.step(edit self, drop: Drop, seconds: F64) {

@@ -40,6 +40,12 @@ pub fn pose_in(drop: Drop) -> Pose {
   }
 }
 
+// Springs need short steps, however slow the screen is.
+pub fn short_steps(seconds: F64) -> List<F64> {
+  count = (seconds * 120.0).ceil().to_int_clamped(0, 60)
+  List.filled(count, seconds / F64(count))
+}
+
 data Spring { value: F64 = 0.0, speed: F64 = 0.0 }
 
 fn Spring.pull_toward(edit self, target: F64, seconds: F64) {

@@ -1,0 +1,105 @@
+// A close-up of the acrobat, on which the ribbon can be wound by hand.
+import browser
+import math { tau }
+import ./motion/puppet { Puppet, pose_in, short_steps }
+import ./paint/doll { paint_doll }
+import ./paint/pen { Pen, color_of, fill, fresh, glow, placed }
+import ./paint/ribbons { paint_ribbon, taut }
+import ./rules/hand { Hand, part_at }
+import ./rules/vector { Vector, at }
+import ./rules/wrap { Wrap }
+import ./show
+
+const width = 190.0
+const height = 250.0
+const waist = Vector { x: 95.0, y: 125.0 }
+const twirl_seconds = 0.4
+
+data Grip { pointer: Int, hand: Hand }
+
+var grip: Grip? = none
+var hovered: Wrap? = none
+
+pub view CloseUp() {
+  <canvas
+    role="img"
+    aria-label="A close-up of the acrobat"
+    on.mount={await animate(element)}
+    on.pointerdown={press(event)}
+    on.pointermove={move(event)}
+    on.pointerup={release(event)}
+    on.pointercancel={@grip = none}
+    on.pointerleave={@hovered = none}
+  ></canvas>
+}
+
+fn place_of(event: PointerEvent) -> Vector { at(event.x, event.y) * (width / event.width) - waist }
+
+fn press(event: PointerEvent) {
+  if event.button == 0 {
+    @grip = Grip { pointer: event.id, hand: Hand(place_of(event)) }
+  }
+}
+
+fn move(event: PointerEvent) {
+  @hovered = part_at(place_of(event))
+  var held = @grip else return
+  if held.pointer != event.id { return }
+  if held.hand.move_to(place_of(event)) is some(wrap) { show.wind(wrap) }
+  @grip = held
+}
+
+fn release(event: PointerEvent) {
+  held = @grip else return
+  if held.pointer != event.id { return }
+  if held.hand.is_a_tap { show.wind(part_at(held.hand.place)) }
+  @grip = none
+}
+
+fn animate(canvas: HTMLCanvasElement) {
+  var puppet = Puppet()
+  var wrap_count = show.rehearsal.cues.size
+  var twirl_left = 0.0
+  var last_frame = await Window.next_frame()
+  loop {
+    now = await Window.next_frame()
+    seconds = min(now - last_frame, 250.0) / 1000.0
+
+    // She turns once on the spot as each wrap goes on.
+    if show.rehearsal.cues.size == wrap_count + 1 { twirl_left = twirl_seconds }
+    twirl_left = max(twirl_left - seconds, 0.0)
+    (last_frame, wrap_count) = (now, show.rehearsal.cues.size)
+    for step in short_steps(seconds) {
+      puppet.take_pose(pose_in(show.drop), twirl_left * 900.0, step)
+      puppet.turn_to(show.drop.rotation(), step)
+    }
+
+    pen = fresh(canvas, width, height) else return
+    placed(pen, waist, () => paint(pen, puppet, tau * twirl_left / twirl_seconds))
+  }
+}
+
+fn paint(pen: Pen, puppet: Puppet, twirl: F64) {
+  glow(pen, Vector {}, 130.0, "255 230 190", 0.22)
+  if @hovered is some(part) and show.is_waiting {
+    pen.global_alpha = 0.16
+    fill(pen, "M-95 {height_of(part) - 19.0}h190v38h-190Z", color_of(part))
+    pen.global_alpha = 1
+  }
+
+  paint_ribbon(pen, taut(at(0.0, -waist.y), -puppet.hub.turned(puppet.rotation)), 6.0, 0.0)
+  pen.save()
+  pen.scale(twirl.cos(), 1)
+  paint_doll(pen, Vector {}, puppet, show.drop.ribbon.still_on(), roses: show.drop.roses_caught())
+  pen.restore()
+  if @grip is some(held) {
+    from = at(0.0, height_of(part_at(held.hand.place)))
+    paint_ribbon(pen, taut(from, held.hand.place), 5.0, 0.0)
+  }
+}
+
+table height_of(part: Wrap) -> F64 {
+  :arms  => -39.0
+  :knees => 44.0
+  _      => 2.0
+}

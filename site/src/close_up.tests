@@ -1,0 +1,55 @@
+import test_tabs { BrowserTab, role, wait }
+import ./audience { listed, take_a_seat, wind }
+
+with test_tabs
+
+fn close_up() -> Text { role(:img, "A close-up of the acrobat") }
+
+// These take a place that's measured from her waist.
+fn point_at(tab: BrowserTab, x: F64, y: F64) {
+  scale = tab.bounding_box(close_up()).width / 190.0
+  tab.point_at(close_up(), (95.0 + x) * scale, (125.0 + y) * scale)
+}
+
+fn has_ribbon_at(tab: BrowserTab, x: F64, y: F64) -> Bool {
+  scale = tab.bounding_box(close_up()).width / 190.0
+  color = tab.color_at(close_up(), (95.0 + x) * scale, (125.0 + y) * scale)
+  color.a > 200 and color.r > color.g + 90
+}
+
+test "a tap winds the part that's tapped" {
+  tab = take_a_seat()
+  wind(tab, "")
+  for y in [-39.0, 45.0, 0.0] {
+    point_at(tab, 3.0, y)
+    tab.pointer_down()
+    tab.pointer_up()
+  }
+
+  expect listed(tab) == "Waist Knees Arms"
+}
+
+test "each time round her is one wrap, and letting go adds no more" {
+  tab = take_a_seat()
+  wind(tab, "")
+  point_at(tab, -50.0, 0.0)
+  tab.pointer_down()
+  for (x, y) in [(50.0, 0.0), (-50.0, 0.0), (50.0, 0.0), (-50.0, 45.0), (50.0, 45.0)] {
+    point_at(tab, x, y)
+  }
+
+  tab.pointer_up()
+  point_at(tab, -50.0, 0.0)
+  point_at(tab, 50.0, 0.0)
+  expect listed(tab) == "Knees Waist Waist"
+}
+
+test "the ribbon is painted on the parts that are wound" {
+  tab = take_a_seat()
+  wind(tab, "Knees Knees Knees")
+  wait(2s)
+  expect has_ribbon_at(tab, 8.0, 42.0) and not has_ribbon_at(tab, 48.0, -39.0)
+  wind(tab, "Arms Arms Arms")
+  wait(2s)
+  expect not has_ribbon_at(tab, 8.0, 42.0) and has_ribbon_at(tab, 48.0, -39.0)
+}
