@@ -1,3 +1,4 @@
+import ./music_box { SoundButton }
 import ./playbill { Playbill }
 import ./pulling
 import ./release { Release }
@@ -9,6 +10,7 @@ view Page() {
     <div class="bill">
       <header><h1>"The " <em>"Ribbon"</em> " Drop"</h1></header>
       <Playbill/>
+      <footer><SoundButton/></footer>
     </div>
     <div class="theater">
       <Stage/>

@@ -19,3 +19,10 @@ test "she falls to just above the stage, and takes the roses with her" {
   expect not has_a_rose_at(tab, 817.0, 486.0) and not has_a_rose_at(tab, 256.0, 662.0)
   expect has_her_waist_at(tab, 600.0, 870.0)
 }
+
+test "turning the sound off is remembered" {
+  tab = take_a_seat()
+  tab.click("Sound is on")
+  tab.reload()
+  expect tab.is_visible("Sound is off")
+}

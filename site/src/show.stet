@@ -1,5 +1,7 @@
 // The state of the show: the act, how she's wound and pulled, and the drop that's under way.
 import storage
+import ./music_box
+import ./rules/tune
 import ./rules/acts { Act }
 import ./rules/encore { act_numbered }
 import ./rules/progress { Progress }
@@ -54,7 +56,9 @@ fn rearrange(change: fn(edit Rehearsal)) {
 }
 
 pub fn wind(wrap: Wrap) {
-  if @rehearsal.has_room_for(wrap) { rearrange(it => it.wind(wrap)) }
+  if not @rehearsal.has_room_for(wrap) { return }
+  music_box.play(tune.of_wrap(wrap, @rehearsal.cues.size))
+  rearrange(it => it.wind(wrap))
 }
 
 pub fn remove(id: Int) { rearrange(it => it.remove(id)) }
@@ -85,16 +89,19 @@ task fall {
     // A hidden tab gets no frames, so a long gap counts as a short one.
     unspent += min(now - last_frame, 250.0) / 1000.0
     last_frame = now
+    before = copy @drop
     while unspent >= tick_seconds {
       unspent -= tick_seconds
       if edit @performance is some(falling) { falling.tick() }
     }
 
-    if @verdict is some(verdict) { record(verdict.stars()) }
+    music_box.play(tune.between(before, @drop))
+    if @verdict is some(verdict) { take_a_bow(verdict.stars()) }
   }
 }
 
-fn record(stars: Stars) {
+fn take_a_bow(stars: Stars) {
+  music_box.play(tune.fanfare(stars))
   number = @act_number
   if stars > 0 { @saved.change(it => it.record(number, stars)) }
 }
