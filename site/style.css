@@ -57,3 +57,5 @@ h1 {
 
   em { color: #ff4d5f }
 }
+
+.bill > footer { display: flex; flex-wrap: wrap; margin-inline: -0.6rem }

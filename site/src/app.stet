@@ -1,16 +1,17 @@
 import ./music_box { SoundButton }
 import ./playbill { Playbill }
-import ./pulling
+import ./help { HelpButton }
+import ./keys
 import ./release { Release }
 import ./stage { Stage }
 import ./winding { Winding }
 
 view Page() {
-  <main class="dark" on.keydown.escape={pulling.cancel()}>
+  <main class="dark" on.keydown={keys.press(event)}>
     <div class="bill">
       <header><h1>"The " <em>"Ribbon"</em> " Drop"</h1></header>
       <Playbill/>
-      <footer><SoundButton/></footer>
+      <footer><HelpButton/><SoundButton/></footer>
     </div>
     <div class="theater">
       <Stage/>

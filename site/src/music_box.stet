@@ -25,7 +25,8 @@ pub fn play(notes: [Note]) {
   }
 }
 
-// A phone suspends the sound when the page is put away. If it won't resume, the show goes on silently.
+// A phone suspends the sound when the page is put away. If it won't resume, the show goes on
+// silently.
 action wake(context: AudioContext) {
   restart if running
 

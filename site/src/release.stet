@@ -18,10 +18,7 @@ pub view Release() {
       on.input={show.pull_to(value)}
     />
     <span class="angle">{words.pull(show.rehearsal.pull)}</span>
-    <button
-      class.primary={show.is_waiting}
-      on.click={if show.is_waiting { show.let_go() } else { show.hoist() }}
-    >
+    <button class.primary={show.is_waiting} on.click={show.let_go_or_hoist()}>
       if show.is_waiting { "Let go" } else { "Hoist her up" }
     </button>
   </div>

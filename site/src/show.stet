@@ -78,6 +78,10 @@ pub fn let_go() {
   @performance = @waiting
 }
 
+pub fn let_go_or_hoist() {
+  if @is_waiting { let_go() } else { hoist() }
+}
+
 task fall {
   run while @is_falling
 

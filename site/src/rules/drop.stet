@@ -94,7 +94,7 @@ pub fn Drop.tick(edit self) {
   if @is_on_the_stage() { @phase = :fallen }
 }
 
-pub fn Drop.played_out(take self) -> Drop {
+pub fn Drop.played_out(self) -> Drop {
   var drop = self
   while not drop.is_over() { drop.tick() }
   drop
@@ -158,7 +158,7 @@ fn Drop.is_on_the_stage(self) -> Bool { F64(@ribbon.above) * @angle.cos() >= F64
 pub data Step { place: Vector, wrap: Wrap? }
 
 // Where she is and what she's doing, at each tick of the way down.
-pub fn Drop.path(take self) -> List<Step> {
+pub fn Drop.path(self) -> List<Step> {
   var drop = self
   var path = List<Step>()
   loop {
