@@ -4,6 +4,7 @@
 
 :root {
   --font-heading: "Iowan Old Style", "Palatino Linotype", Palatino, Georgia, "Liberation Serif", serif;
+  --darkness: #110b1d;
   --gold: #e3b657;
   --cream: #fbf0d9;
   --ribbon: #e8263a;
@@ -16,7 +17,8 @@
   --muted-foreground: #b9aed0;
 }
 
-body { background: radial-gradient(ellipse at 50% 35%, #2c1d45, #110b1d 75%) fixed #110b1d }
+html { background: var(--darkness) }
+body { background: radial-gradient(ellipse at 50% 35%, #2c1d45, var(--darkness) 75%) }
 
 h1, h2, p { margin: 0 }
 h1, h2 { font-family: var(--font-heading) }
@@ -32,7 +34,7 @@ button.primary {
 
 /* The stage is as large as the window's height allows, between two columns of the same height. */
 main {
-  --stage-width: max(30rem, (100dvh - 6rem) * 1200 / 1080);
+  --stage-width: max(20rem, (100dvh - 6rem) * 1200 / 1080);
 
   display: grid;
   grid-template-columns: 16rem minmax(0, var(--stage-width)) 17rem;
@@ -46,7 +48,13 @@ main {
 
 main > .winding { contain: size; min-height: 36rem }
 
-.theater { display: grid; align-content: center; gap: 0.75rem }
+.theater {
+  container-type: inline-size;
+  display: grid;
+  grid-template-columns: 100%;
+  align-content: center;
+  gap: 0.75rem;
+}
 
 .bill { display: grid; align-content: start; gap: 1rem }
 
@@ -58,4 +66,42 @@ h1 {
   em { color: #ff4d5f }
 }
 
+.bill > header p { margin-top: 0.35rem; color: var(--muted-foreground); font-size: 0.875rem }
 .bill > footer { display: flex; flex-wrap: wrap; margin-inline: -0.6rem }
+
+/* Without room for three columns, the playbill goes underneath. */
+@media (width < 70rem) {
+  main {
+    grid-template-columns: minmax(0, var(--stage-width)) 17rem;
+    grid-template-rows: none;
+    align-content: start;
+    gap: 1rem;
+  }
+
+  .bill { display: contents }
+  .bill > * { grid-column: 1 / -1; order: 1 }
+  .bill > header { order: -1 }
+  .theater { align-self: start }
+  h1 { font-size: 1.625rem }
+}
+
+/* On a phone the stage stays in view while the controls scroll under it. */
+@media (width < 42rem) {
+  main { grid-template-columns: minmax(0, 30rem); gap: 0.75rem; padding: 0.75rem 0.75rem 1.5rem }
+  main > .winding { contain: none; min-height: 0 }
+  body { background: var(--darkness) }
+
+  .theater {
+    position: sticky;
+    top: 0;
+    z-index: 2;
+    gap: 0.5rem;
+    margin: -0.25rem -0.25rem 0;
+    padding: 0.25rem 0.25rem 0.5rem;
+    background: var(--darkness);
+  }
+
+  @media (height < 44rem) {
+    .theater { position: static }
+  }
+}

@@ -6,8 +6,8 @@
   place-items: center;
   padding-inline-end: 9%;
   color: var(--cream);
-  font: italic max(0.8125rem, 2.9cqw) / 1.05 var(--font-heading);
-  text-align: center;
+  font: italic max(2.9cqw, min(0.8125rem, 3.8cqw)) / 1.05 var(--font-heading);
+  white-space: nowrap;
   pointer-events: none;
 }
 
@@ -21,11 +21,11 @@
 
 .review {
   position: absolute;
-  inset: 12% 0 auto;
+  inset: 8% 0 auto;
   display: grid;
   justify-items: center;
   gap: 0.5rem;
-  width: min(27rem, 92%);
+  width: min(30rem, 92%);
   margin-inline: auto;
   padding: 1.1rem 1.25rem 1.25rem;
   border-radius: 4px;
@@ -37,7 +37,7 @@
   text-align: center;
   animation: pop 0.3s ease-out;
 
-  &.low { inset: auto 0 10% }
+  &.low { inset: auto 0 1.5% }
   header { display: flex; align-items: center; gap: 0.75rem }
   h2 { color: #b3122a; font-size: 1.75rem; line-height: 1 }
 }
@@ -80,6 +80,23 @@
   margin-top: 0.25rem;
 
   button:not(.primary) { border: 1px solid #b48a3a; background: none; color: inherit }
+}
+
+@container (width < 32rem) {
+  .review {
+    top: 4%;
+    gap: 0.35rem;
+    padding: 0.75rem;
+
+    h2 { font-size: 1.25rem }
+  }
+
+  .announcer { padding: 0 }
+  .call { font-size: 1em }
+  .stars { font-size: 1.25rem }
+  .summary, .tricks li { font-size: 0.8125rem }
+  .tricks { max-height: 2.75rem }
+  .buttons { margin: 0 }
 }
 
 @keyframes pop {

@@ -9,7 +9,10 @@ import ./winding { Winding }
 view Page() {
   <main class="dark" on.keydown={keys.press(event)}>
     <div class="bill">
-      <header><h1>"The " <em>"Ribbon"</em> " Drop"</h1></header>
+      <header>
+        <h1>"The " <em>"Ribbon"</em> " Drop"</h1>
+        <p>"Catch the roses, and stop just above the stage."</p>
+      </header>
       <Playbill/>
       <footer><HelpButton/><SoundButton/></footer>
     </div>

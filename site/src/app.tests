@@ -1,5 +1,5 @@
-import test_tabs { wait }
-import ./audience { has_a_rose_at, has_her_waist_at, take_a_seat, wind }
+import test_tabs { css, wait }
+import ./audience { has_a_rose_at, has_her_waist_at, stage, take_a_seat, wind }
 
 with test_tabs
 
@@ -25,4 +25,13 @@ test "turning the sound off is remembered" {
   tab.click("Sound is on")
   tab.reload()
   expect tab.is_visible("Sound is off")
+}
+
+test "it fits a phone, a tablet and a small laptop" {
+  tab = take_a_seat()
+  for (width, height) in [(320, 640), (390, 800), (844, 390), (820, 1100), (1366, 650)] {
+    tab.resize(width, height)
+    expect not tab.overflows_horizontally(css("html"))
+    expect tab.bounding_box(stage()).width >= 290.0
+  }
 }

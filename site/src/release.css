@@ -21,3 +21,9 @@ button {
   font: 600 1.125rem var(--font-heading);
   white-space: nowrap;
 }
+
+@container (width < 28rem) {
+  .release { gap: 0.5rem }
+  label { position: absolute; opacity: 0; pointer-events: none }
+  button { width: 7rem; padding: 0; font-size: 1rem }
+}

@@ -15,10 +15,13 @@ import ./paint/scenery { paint_scenery }
 import ./rules/acts { Scene }
 import ./rules/theater { height, width }
 
+// The still canvases are painted again if the window moves to a sharper screen.
+var pixel_ratio = 1.0
+
 pub view Stage() {
   <div class="stage">
     <canvas
-      key={show.act.scene}
+      key={"{show.act.scene.name} {@pixel_ratio}"}
       aria-hidden="true"
       on.mount={keep_scenery(element, show.act.scene)}
     ></canvas>
@@ -32,7 +35,7 @@ pub view Stage() {
       on.pointerup={pulling.release(event)}
       on.pointercancel={pulling.cancel()}
     ></canvas>
-    <canvas aria-hidden="true" on.mount={keep_proscenium(element)}></canvas>
+    <canvas key={"{@pixel_ratio}"} aria-hidden="true" on.mount={keep_proscenium(element)}></canvas>
     <Announcer/>
     if show.verdict is some(verdict) { <Review verdict={verdict}/> }
   </div>
@@ -61,6 +64,7 @@ fn animate(canvas: HTMLCanvasElement) {
     acrobat.follow(show.drop, seconds)
     petals.drift(seconds)
 
+    @pixel_ratio = window.device_pixel_ratio
     pen = fresh(canvas, width, height) else return
     paint_marks(pen, show.drop, show.path, show.rehearsal.known_ticks())
     paint_performance(pen, show.drop, acrobat)

@@ -35,6 +35,8 @@
 b { color: var(--tint); font-weight: 600 }
 small { color: var(--muted-foreground); font-size: 0.75rem; font-weight: 400 }
 
+.length { white-space: nowrap }
+
 .wraps {
   display: grid;
   grid-template-rows: auto 1fr;
@@ -103,4 +105,17 @@ small { color: var(--muted-foreground); font-size: 0.75rem; font-weight: 400 }
 
   &.good { color: var(--gold) }
   &.bad { color: #ff8f8f }
+}
+
+@media (width < 42rem) {
+  .winding { grid-template-rows: none }
+  .spools { grid-template-columns: minmax(0, 1fr) minmax(0, 2.1fr) }
+  .choices { grid-template-columns: repeat(2, minmax(0, 1fr)); gap: 0.35rem }
+  .choice { min-height: 2.85rem; padding-inline: 0.4rem; white-space: normal }
+  .wraps { order: 1 }
+}
+
+@media (pointer: coarse) {
+  .scroller :global(li > button) { width: 2.25rem; height: 2.25rem; padding: 0.65rem 0.8rem }
+  .cue button { width: 2.5rem; height: 2.25rem }
 }

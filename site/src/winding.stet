@@ -34,7 +34,7 @@ view WindButton(wrap: Wrap) {
     on.click={show.wind(wrap)}
   >
     <b>{wrap.title}</b>
-    <small>"{move_name(wrap)}, {wrap.length / 10} cm"</small>
+    <small>"{move_name(wrap)}, " <span class="length">"{wrap.length / 10} cm"</span></small>
   </button>
 }
 

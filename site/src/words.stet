@@ -26,13 +26,13 @@ pub fn forecast(landing: Landing) -> Text {
 }
 
 pub fn announcement(drop: Drop) -> Text {
-  if drop.phase == :fallen { return "Oh dear! Is there a carpenter in the house?" }
+  if drop.phase == :fallen { return "Is there a carpenter in the house?" }
   if drop.phase == :at_rest { return "Voilà!" }
   if drop.ticks > 0 {
     return tricks.latest_call(drop.ribbon) else "And she's away!"
   }
 
-  if drop.ribbon.wound() == 0 { return "Ladies and gentlemen, first we wind the ribbon." }
+  if drop.ribbon.wound() == 0 { return "But first, we must wind the ribbon." }
   if drop.pull == 0 { "Drag her to one side, and let go!" } else { "Silence, please…" }
 }
 
