@@ -1,7 +1,7 @@
-import ./music_box { SoundButton }
-import ./playbill { Playbill }
 import ./help { HelpButton }
 import ./keys
+import ./music_box { SoundButton }
+import ./playbill { Playbill }
 import ./release { Release }
 import ./stage { Stage }
 import ./winding { Winding }

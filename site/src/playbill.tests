@@ -1,6 +1,6 @@
 import test_tabs { css, open_blank_tab, role, wait }
-import ./rules/encore
 import ./audience { has_a_rose_at, listed, perform, take_a_seat, wind }
+import ./rules/encore
 
 with test_tabs
 

@@ -1,12 +1,12 @@
 // The state of the show: the act, how she's wound and pulled, and the drop that's under way.
 import storage
 import ./music_box
-import ./rules/tune
 import ./rules/acts { Act }
+import ./rules/drop { Drop, Pull, tick_seconds, widest_pull }
 import ./rules/encore { act_numbered }
 import ./rules/progress { Progress }
-import ./rules/drop { Drop, Pull, tick_seconds, widest_pull }
 import ./rules/rehearsal { Rehearsal }
+import ./rules/tune
 import ./rules/verdict { Stars, judge, landing_of }
 import ./rules/wrap { Wrap }
 

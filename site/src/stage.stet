@@ -3,17 +3,17 @@
 import browser
 import ./announcer { Announcer, Review }
 import ./motion/acrobat { Acrobat }
-import ./paint/performance { paint_marks, paint_performance }
 import ./motion/petals { Petals }
-import ./paint/roses { paint_petals }
-import ./rules/drop { Drop }
-import ./pulling
-import ./show
 import ./paint/pen { fresh }
+import ./paint/performance { paint_marks, paint_performance }
 import ./paint/proscenium { paint_proscenium }
+import ./paint/roses { paint_petals }
 import ./paint/scenery { paint_scenery }
+import ./pulling
 import ./rules/acts { Scene }
+import ./rules/drop { Drop }
 import ./rules/theater { height, width }
+import ./show
 
 // The still canvases are painted again if the window moves to a sharper screen.
 var pixel_ratio = 1.0

@@ -3,8 +3,8 @@ import ../motion/puppet { Puppet }
 import ../rules/vector { Vector, at }
 import ../rules/wrap { Wrap }
 import ./pen { Pen, cream, dot, fill, gold, oval, placed, ribbon_red, stroke }
-import ./roses { paint_bouquet }
 import ./ribbons { paint_bow, paint_coils, paint_hitch }
+import ./roses { paint_bouquet }
 
 const wood = "#f0c88e"
 const grain = "#d9a462"

@@ -1,8 +1,8 @@
 // Shorthand for the canvas, which all the painting shares.
 import browser
 import math { tau }
-import ../rules/wrap { Wrap }
 import ../rules/vector { Vector }
+import ../rules/wrap { Wrap }
 
 pub type Pen = CanvasRenderingContext2D
 

@@ -1,10 +1,10 @@
 // Everything on the stage that moves.
 import ../motion/acrobat { Acrobat }
 import ../rules/drop { Drop, Step }
-import ../rules/verdict { landing_of }
-import ./chalk
 import ../rules/theater { floor, rigging }
 import ../rules/vector { at }
+import ../rules/verdict { landing_of }
+import ./chalk
 import ./doll { paint_doll }
 import ./pen { Pen, glow, oval }
 import ./ribbons { paint_ribbon, taut }

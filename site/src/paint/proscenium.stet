@@ -1,8 +1,8 @@
 // The front of the toy theater: its curtains, columns, crest and footlights.
 import browser
-import ./ringmaster { paint_ringmaster }
 import ../rules/theater { height, rigging, width }
 import ../rules/vector { at }
+import ./ringmaster { paint_ringmaster }
 import ./pen {
   Pen, blend, cream, cut_out, dark_gold, dot, fill, glow, gold, mirrored, placed, stroke,
 }
