@@ -35,3 +35,8 @@ test "it fits a phone, a tablet and a small laptop" {
     expect tab.bounding_box(stage()).width >= 290.0
   }
 }
+
+test "nothing that's done at random breaks the page" {
+  set_time_limit(3m)
+  take_a_seat().run_random_steps(60)
+}

@@ -73,3 +73,18 @@ test "winning an encore leads to another" {
   tab.click(role(:tab, "Act 1, 0 stars"))
   expect tab.is_visible(role(:tab, "Encore 2, 0 stars"))
 }
+
+test "stars that are won in two tabs at once are all kept" {
+  set_time_limit(3m)
+  (first, second) = (take_a_seat(), take_a_seat())
+  wind(first, "Arms Waist Arms Arms Arms Waist")
+  first.type("Pull", "-50")
+  second.click(role(:tab, "Act 3, 0 stars"))
+  wind(second, "Waist Waist Waist Knees Arms Arms Arms")
+  second.type("Pull", "-55")
+  for tab in [first, second] { tab.click("Let go") }
+  wait(8s)
+  first.reload()
+  expect first.is_visible(role(:tab, "Act 1, 3 stars"))
+    and first.is_visible(role(:tab, "Act 3, 3 stars"))
+}

@@ -13,7 +13,11 @@ var grip: Grip? = none
 pub live is_pulling = @grip is some(held) and held.is_pulling
 
 pub fn press(event: PointerEvent) {
-  if event.button != 0 or @grip is not none { return }
+  if event.button != 0 { return }
+
+  // A second finger is ignored. The same pointer starts afresh, in case its release was never
+  // heard.
+  if @grip is some(held) and held.pointer != event.id { return }
   @grip = Grip { pointer: event.id, start: at(event.x, event.y), pull_before: show.rehearsal.pull }
 }
 

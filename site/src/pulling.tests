@@ -77,3 +77,14 @@ test "the mark for her toes is as high as the forecast says" {
   expect tab.is_visible("She'll stop 2.55 m up. Wind more.")
   expect paint_at(tab, 635.0, 705.0).a > 200 and paint_at(tab, 635.0, 695.0).a < 100
 }
+
+test "a rose is ringed only if the chalk line reaches it" {
+  tab = take_a_seat()
+  wind(tab, "Arms Waist Arms Arms Arms Waist")
+  for (pull, is_ringed) in [(-50, true), (50, false)] {
+    tab.type("Pull", "{pull}")
+    wait(1s)
+    expect (paint_at(tab, 871.0, 486.0).a > 150) == is_ringed
+    expect paint_at(tab, 310.0, 662.0).a < 150
+  }
+}

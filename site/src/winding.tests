@@ -1,4 +1,4 @@
-import test_tabs { css, wait }
+import test_tabs { becomes_true, css, wait }
 import ./audience { has_her_waist_at, listed, take_a_seat, wind }
 
 with test_tabs
@@ -63,4 +63,21 @@ test "winding in mid-fall hoists her up first" {
   wait(2s)
   expect listed(tab) == "Waist Knees Arms Arms" and tab.count(css(".cue.off")) == 0
   expect tab.is_visible("Let go") and has_her_waist_at(tab, 600.0, 310.0)
+}
+
+test "a wrap that's dragged to the bottom of the list comes off last" {
+  tab = take_a_seat()
+  wind(tab, "Arms Knees Waist")
+  tab.point_at("Move Waist", 10.0, 10.0)
+  tab.pointer_down()
+  for y in [30.0, 60.0, 80.0] {
+    tab.point_at(css(".scroller"), 14.0, y)
+    wait(400ms)
+  }
+
+  tab.pointer_up()
+  expect listed(tab) == "Knees Arms Waist"
+  tab.click("Let go")
+  expect becomes_true(10s, () => tab.count(css(".review")) == 1)
+  expect tab.texts(css(".tricks li")) == ["Somersault", "Cartwheel", "Twirl"]
 }

@@ -98,6 +98,8 @@ pub fn showpieces(ribbon: Ribbon) -> List<Showpiece> {
 
 // What the announcer is saying now, which is about the wrap that last came off.
 pub fn latest_call(ribbon: Ribbon) -> Text? {
+  claim (result is none) == ribbon.came_off.is_empty()
+
   tricks = completed(ribbon)
   trick = try tricks.last()
   if Showpiece.all.first_where(piece => ends_with(ribbon.came_off, piece.moves)) is some(piece) {
