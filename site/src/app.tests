@@ -1,5 +1,5 @@
-import test_tabs { css, wait }
-import ./audience { has_a_rose_at, has_her_waist_at, stage, take_a_seat, wind }
+import test_tabs { BrowserTab, css, wait }
+import ./audience { has_a_rose_at, has_her_waist_at, paint_at, stage, take_a_seat, wind }
 
 with test_tabs
 
@@ -10,14 +10,25 @@ test "the roses are painted where the act has them" {
   expect not has_a_rose_at(tab, 383.0, 486.0)
 }
 
-test "she falls to just above the stage, and takes the roses with her" {
+// Looks at her upper arm, given how far down the stage her waist is.
+fn has_ribbon_on_her_arm(tab: BrowserTab, waist: F64) -> Bool {
+  [-42.0, -39.0, -36.0].any(up => {
+    color = paint_at(tab, 572.0, waist + up)
+    color.a > 200 and color.r > color.g + 90
+  })
+}
+
+test "she falls to just above the stage, takes the roses with her, and leaves a trail" {
   tab = take_a_seat()
   wind(tab, "Arms Waist Arms Arms Arms Waist")
+  wait(2s)
+  expect has_ribbon_on_her_arm(tab, 310.0)
   tab.type("Pull", "-50")
   tab.click("Let go")
   wait(8s)
   expect not has_a_rose_at(tab, 817.0, 486.0) and not has_a_rose_at(tab, 256.0, 662.0)
-  expect has_her_waist_at(tab, 600.0, 870.0)
+  expect has_her_waist_at(tab, 600.0, 870.0) and not has_ribbon_on_her_arm(tab, 870.0)
+  expect paint_at(tab, 817.0, 486.0).a > 60 and paint_at(tab, 817.0, 500.0).a == 0
 }
 
 test "turning the sound off is remembered" {

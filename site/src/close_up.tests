@@ -1,5 +1,5 @@
 import test_tabs { BrowserTab, role, wait }
-import ./audience { listed, take_a_seat, wind }
+import ./audience { listed, perform, take_a_seat, wind }
 
 with test_tabs
 
@@ -52,4 +52,13 @@ test "the ribbon is painted on the parts that are wound" {
   wind(tab, "Arms Arms Arms")
   wait(2s)
   expect not has_ribbon_at(tab, 8.0, 42.0) and has_ribbon_at(tab, 48.0, -39.0)
+}
+
+test "the ribbon is gone from her once it has come off" {
+  tab = take_a_seat()
+  wind(tab, "Knees Knees Knees")
+  wait(2s)
+  expect has_ribbon_at(tab, -6.0, 42.0)
+  perform(tab, "Knees Knees Knees", 0)
+  expect not has_ribbon_at(tab, -6.0, 42.0)
 }

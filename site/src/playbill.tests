@@ -88,3 +88,10 @@ test "stars that are won in two tabs at once are all kept" {
   expect first.is_visible(role(:tab, "Act 1, 3 stars"))
     and first.is_visible(role(:tab, "Act 3, 3 stars"))
 }
+
+test "a success with no showpiece and no whisker gets one star" {
+  tab = take_a_seat()
+  perform(tab, "Arms Arms Waist Arms Arms", -55)
+  expect tab.is_visible("Brava!") and tab.count(css(".stars .earned")) == 1
+  expect listed(tab, selector: ".star") == "★ ☆ ☆"
+}
