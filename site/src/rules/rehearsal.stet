@@ -17,11 +17,23 @@ pub type Rehearsal {
 }
   // The list never asks for more ribbon than there is.
   claim @perch + @cues.sum(cue => cue.wrap.length) <= ribbon_length
+  // No two wraps share an id, so moving or removing one never touches another.
+  claim every later in 0..@cues.size {
+    every earlier in 0..later { @cues[earlier].id != @cues[later].id }
+  }
+  claim every cue in @cues { cue.id < @next_id }
 
-pub fn Rehearsal.new(perch: Perch) -> Rehearsal { Rehearsal { perch } }
+spec fn all_but(id: Int, cues: [Cue]) -> [Cue] { cues.filter(cue => cue.id != id) }
+
+pub fn Rehearsal.new(perch: Perch) -> Rehearsal {
+  claim result.perch == perch and result.cues.is_empty()
+
+  Rehearsal { perch }
+}
 
 pub fn Rehearsal.ribbon(self) -> Ribbon {
   claim result.went_on == @cues.map(cue => cue.wrap)
+  claim result.perch == @perch and result.above == @perch and result.came_off.is_empty()
 
   Ribbon.wound_with(@perch, @cues.map(cue => cue.wrap))
 }
@@ -30,29 +42,58 @@ pub fn Rehearsal.ribbon(self) -> Ribbon {
 pub fn Rehearsal.known_ticks(self) -> Int { 240 + 150 * @drops_made }
 
 pub fn Rehearsal.has_room_for(self, wrap: Wrap) -> Bool {
+  claim result == (wrap.length <= @ribbon().tail)
+
   @perch + @cues.sum(cue => cue.wrap.length) + wrap.length <= ribbon_length
 }
 
 pub fn Rehearsal.wind(edit self, wrap: Wrap) {
+  // If there's ribbon for it, the new wrap goes on outside all the others, which stay as they were.
+  claim if old @has_room_for(wrap) {
+    @cues == old @cues + [Cue { id: old @next_id, wrap }]
+  } else {
+    @cues == old @cues
+  }
+
+  claim identical(self, Rehearsal { ..old self, cues: @cues, next_id: @next_id })
+
   if not @has_room_for(wrap) { return }
   @cues.push(Cue { id: @next_id, wrap })
   @next_id += 1
 }
 
 pub fn Rehearsal.remove(edit self, id: Int) {
+  // Just that wrap goes, and the others keep their order.
+  claim @cues == all_but(id, old @cues)
+  claim identical(self, Rehearsal { ..old self, cues: @cues })
+
   index = @cues.find_where(cue => cue.id == id) else return
   _ = @cues.remove(index)
 }
 
-pub fn Rehearsal.clear(edit self) { @cues.clear() }
+pub fn Rehearsal.clear(edit self) {
+  claim identical(self, Rehearsal { ..old self, cues: [] })
 
-// Moves a wrap so that `depth` others come off before it.
+  @cues.clear()
+}
+
+// Moves a wrap so that `depth` others come off before it, or all of them if there aren't that many.
 pub fn Rehearsal.move(edit self, id: Int, depth: Size) {
   claim is_permutation(@cues, old @cues)
+  claim every at, cue in @cues {
+    if cue.id == id { @cues.size - 1 - at == min(depth, @cues.size - 1) }
+  }
+
+  // The others keep their order.
+  claim all_but(id, @cues) == all_but(id, old @cues)
+  claim identical(self, Rehearsal { ..old self, cues: @cues })
 
   index = @cues.find_where(cue => cue.id == id) else return
   cue = @cues.remove(index)
+  prove all_but(id, @cues) == all_but(id, old @cues)
+  spec others = @cues
   @cues.insert(max(@cues.size - depth, 0), cue)
+  prove all_but(id, @cues) == all_but(id, others)
 }
 
 test "a wrap can be moved to any depth, or taken out" {
@@ -65,4 +106,12 @@ test "a wrap can be moved to any depth, or taken out" {
   rehearsal.remove(1)
   rehearsal.remove(1)
   expect rehearsal.ribbon().went_on == [Wrap.waist, Wrap.arms]
+}
+
+test "a move past the bottom stops there, and an unknown id or a lack of ribbon changes nothing" {
+  var rehearsal = Rehearsal(8000)
+  for wrap in [Wrap.arms, Wrap.knees, Wrap.waist] { rehearsal.wind(wrap) }
+  rehearsal.move(1, 99)
+  rehearsal.move(7, 0)
+  expect rehearsal.ribbon().went_on == [Wrap.knees, Wrap.arms]
 }
