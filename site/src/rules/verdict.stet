@@ -46,6 +46,21 @@ pub fn judge(drop: Drop, request: Showpiece) -> Verdict? {
         and every rose in drop.roses { rose.is_caught })
   }
 
+  // A success earns one more for the showpiece, and one more for stopping within 15 centimeters.
+  spec for_showpiece = if request.was_completed(drop.ribbon) { 1 } else { 0 }
+  spec for_whisker = if headroom - drop.ribbon.above <= 150 { 1 } else { 0 }
+  claim if result is some(verdict) and verdict.stars() > 0 {
+    verdict.stars() == 1 + for_showpiece + for_whisker
+  }
+
+  // The playbill's three goals and the review's count of roses are read from these.
+  claim if result is some(verdict) {
+    verdict.is_a_success() == (verdict.stars() > 0)
+      and verdict.has_request == request.was_completed(drop.ribbon)
+      and verdict.is_by_a_whisker() == (drop.phase == :at_rest and for_whisker == 1)
+      and verdict.roses_missed == drop.roses.size - drop.roses.count(rose => rose.is_caught)
+  }
+
   // A fall onto the stage is never applauded, and nor is a showpiece that she didn't finish.
   claim if result is some(verdict) and drop.phase == :fallen { verdict.stars() == 0 }
   claim if result is some(verdict) and verdict.stars() == 3 { request.was_completed(drop.ribbon) }
