@@ -26,6 +26,21 @@ pub fn forecast(landing: Landing) -> Text {
 }
 
 pub fn announcement(drop: Drop) -> Text {
+  // While she's in the air he calls what has come off, and at no other time does he name a trick.
+  spec is_in_the_air = drop.ticks > 0 and drop.phase is :unrolling | :paused(_) | :settling(_)
+  claim if is_in_the_air and not drop.ribbon.came_off.is_empty() {
+    tricks.latest_call(drop.ribbon) == result
+  } else {
+    [
+      "But first, we must wind the ribbon.",
+      "Drag her to one side, and let go!",
+      "Silence, please…",
+      "And she's away!",
+      "Voilà!",
+      "Is there a carpenter in the house?",
+    ].has(result)
+  }
+
   if drop.phase == :fallen { return "Is there a carpenter in the house?" }
   if drop.phase == :at_rest { return "Voilà!" }
   if drop.ticks > 0 {

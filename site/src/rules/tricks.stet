@@ -10,6 +10,8 @@ spec fn spelled_out(tricks: [Trick]) -> [Wrap] {
   tricks.flat_map(trick => range_list(0, trick.count).map(_ => trick.wrap))
 }
 
+spec fn has_odd_hitches(wraps: [Wrap]) -> Bool { wraps.count(wrap => wrap == :hitch) % 2 == 1 }
+
 pub fn completed(ribbon: Ribbon) -> List<Trick> {
   // The tricks are exactly what came off her, in order, with nothing added or left out.
   claim spelled_out(result) == ribbon.came_off
@@ -18,6 +20,11 @@ pub fn completed(ribbon: Ribbon) -> List<Trick> {
   claim every i in 1..result.size { result[i - 1].wrap != result[i].wrap }
   claim every trick in result { trick.count >= 1 }
 
+  // A trick is backward just when an odd number of hitches came off before it.
+  claim every i in 0..result.size {
+    result[i].is_backward == has_odd_hitches(spelled_out(result[..i]))
+  }
+
   // She's never credited with more than she has fallen.
   claim spelled_out(result).sum(wrap => wrap.length) <= ribbon.above - ribbon.perch
 
@@ -25,6 +32,10 @@ pub fn completed(ribbon: Ribbon) -> List<Trick> {
   var is_backward = false
   for at, wrap in ribbon.came_off {
     invariant spelled_out(tricks) == ribbon.came_off[..at]
+    invariant is_backward == has_odd_hitches(ribbon.came_off[..at])
+    invariant every i in 0..tricks.size {
+      tricks[i].is_backward == has_odd_hitches(spelled_out(tricks[..i]))
+    }
 
     if tricks.last()?.wrap == some(wrap) {
       tricks[tricks.size - 1].count += 1
@@ -47,6 +58,10 @@ pub table move_name(wrap: Wrap) -> Str {
 }
 
 pub fn Trick.title(self) -> Text {
+  // A turn is called "back" just when it's backward, and a reversal or a pause never is.
+  spec back = if @is_backward and @wrap is :arms | :knees | :waist { "back " } else { "" }
+  claim result.lower_ascii() == "{multiple(@count)}{back}{move_name(@wrap)}"
+
   direction = if @is_backward and @wrap.is_turn { "back " } else { "" }
   words = "{multiple(@count)}{direction}{move_name(@wrap)}"
   words[..1].upper_ascii() + words[1..]
@@ -93,18 +108,59 @@ fn ends_with(wraps: [Wrap], ending: [Wrap]) -> Bool {
 }
 
 pub fn showpieces(ribbon: Ribbon) -> List<Showpiece> {
+  claim every piece: Showpiece { result.has(piece) == piece.was_completed(ribbon) }
+
   Showpiece.all.filter(piece => piece.was_completed(ribbon))
+}
+
+// The trick that ends with the wrap that last came off.
+fn latest_trick(ribbon: Ribbon) -> Trick? {
+  spec off = ribbon.came_off
+  claim (result is none) == off.is_empty()
+
+  // It's the whole run of like wraps that has just come off, and no more.
+  claim if result is some(trick) {
+    start = off.size - trick.count
+    0 <= start < off.size
+      and every i in start..off.size { off[i] == trick.wrap }
+      and (start == 0 or off[start - 1] != trick.wrap)
+      and trick.is_backward == has_odd_hitches(off[..start])
+  }
+
+  completed(ribbon).last()
+}
+
+// The showpiece that was finished by the wrap that last came off.
+fn latest_showpiece(ribbon: Ribbon) -> Showpiece? {
+  spec off = ribbon.came_off
+  claim every piece: Showpiece {
+    (result == some(piece))
+      == (piece.moves.size <= off.size and off[off.size - piece.moves.size..] == piece.moves)
+  }
+
+  Showpiece.all.first_where(piece => ends_with(ribbon.came_off, piece.moves))
 }
 
 // What the announcer is saying now, which is about the wrap that last came off.
 pub fn latest_call(ribbon: Ribbon) -> Text? {
   claim (result is none) == ribbon.came_off.is_empty()
 
-  tricks = completed(ribbon)
-  trick = try tricks.last()
-  if Showpiece.all.first_where(piece => ends_with(ribbon.came_off, piece.moves)) is some(piece) {
-    return "{trick.title()}! {piece.title}!"
+  // He names the trick and the showpiece that she has just finished, and says nothing else.
+  claim if latest_trick(ribbon) is some(trick) {
+    match latest_showpiece(ribbon) {
+      some(piece) => result == "{trick.title()}! {piece.title}!"
+      none => result == "{trick.title()}!"
+    }
   }
 
+  trick = try latest_trick(ribbon)
+  if latest_showpiece(ribbon) is some(piece) { return "{trick.title()}! {piece.title}!" }
+
   "{trick.title()}!"
+}
+
+// What's still on her, however much of it has run out, can't affect a word that he says.
+pub proof fn calls_ignore_what_is_still_on(one: Ribbon, other: Ribbon) {
+  require one.came_off == other.came_off
+  claim latest_call(one) == latest_call(other)
 }

@@ -41,3 +41,14 @@ test "a showpiece goes by the order that she performs it in, and has to be finis
 test "a showpiece that's interrupted doesn't count" {
   expect showpieces(fallen([:arms, :arms, :knot, :arms])).is_empty()
 }
+
+test "he calls a turn back in mid-fall, and names the showpiece that it finishes" {
+  moves: List<Wrap> = [:arms, :hitch, :arms, :arms, :knot, :hitch, :knees]
+  calls = [1400, 2599, 2600, 3800, 4100, 4300, 5000].filter_map(
+    millimeters => latest_call(fallen(moves, millimeters: millimeters))
+  )
+  expect calls == [
+    "Reversal!", "Reversal!", "Back cartwheel! The Boomerang!", "Double back cartwheel!", "Pause!",
+    "Reversal!", "Somersault!",
+  ]
+}
