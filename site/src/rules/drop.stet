@@ -41,7 +41,18 @@ pub type Drop {
   claim if @phase is :settling(_) | :at_rest { @ribbon.came_off.size == @ribbon.went_on.size }
   claim if @phase is :at_rest { @ribbon.above < headroom }
 
+spec fn is_within_reach(rose: Vector, waist: Vector) -> Bool {
+  (across, down) = (waist.x - rose.x, waist.y - rose.y)
+  (across * across + down * down).sqrt() <= 62.0
+}
+
 pub fn Drop.new(take ribbon: Ribbon, pull: Pull, roses: [Vector] = []) -> Drop {
+  claim identical(result.ribbon, old ribbon) and result.pull == pull and result.phase == :unrolling
+
+  // Every rose is hung where it was asked for, and she starts with none of them.
+  claim result.roses.size == roses.size
+  claim every i, rose in result.roses { identical(rose.place, roses[i]) and not rose.is_caught }
+
   Drop { ribbon, pull, roses: roses.map(place => Rose { place }), angle: F64(pull).to_radians() }
 }
 
@@ -81,6 +92,15 @@ pub fn Drop.tick(edit self) {
   claim if old @is_over() { identical(self, old self) }
   claim if old @phase is :paused(_) { @ribbon.above == old @ribbon.above }
 
+  // The roses stay where they were hung. She catches just those that come within 62 centimeters of
+  // her waist, and keeps them.
+  claim @roses.size == old @roses.size
+  claim every i, rose in old @roses { identical(@roses[i].place, rose.place) }
+  claim every i, rose in old @roses {
+    is_in_reach = not old @is_over() and is_within_reach(rose.place, @place())
+    @roses[i].is_caught == (rose.is_caught or is_in_reach)
+  }
+
   match @phase {
     :unrolling => @unroll()
     :paused(left) => @phase = if left > 1 { :paused(left - 1) } else { :unrolling }
@@ -90,7 +110,7 @@ pub fn Drop.tick(edit self) {
 
   @ticks += 1
   @sway()
-  @catch_roses()
+  catch_roses(edit @roses, @place())
   if @is_on_the_stage() { @phase = :fallen }
 }
 
@@ -146,10 +166,15 @@ fn Drop.sway(edit self) {
   }
 }
 
-fn Drop.catch_roses(edit self) {
-  place = @place()
-  for edit rose in @roses {
-    if rose.place.distance_to(place) <= reach { rose.is_caught = true }
+fn catch_roses(edit roses: List<Rose>, waist: Vector) {
+  claim roses.size == old roses.size
+  claim every i, rose in old roses { identical(roses[i].place, rose.place) }
+  claim every i, rose in old roses {
+    roses[i].is_caught == (rose.is_caught or is_within_reach(rose.place, waist))
+  }
+
+  for edit rose in roses {
+    if rose.place.distance_to(waist) <= reach { rose.is_caught = true }
   }
 }
 

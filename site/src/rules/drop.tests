@@ -81,3 +81,15 @@ test "the turns that she's seen to make are the turns that came off" (
 
   expect seen == drop.ribbon.came_off.count(wrap => wrap.is_turn)
 }
+
+test "her place is where the ribbon ends, in centimeters, with a pull to the left on the left" {
+  expect drop_of([], pull: -30).place().distance_to(at(490.0, 280.53)) < 0.01
+  expect drop_of([], pull: 60).place().distance_to(at(790.53, 200.0)) < 0.01
+}
+
+test "a rose that only her last swing reaches is caught" {
+  var drop = drop_of([], pull: 70, roses: [at(600.0, 360.0)])
+  drop.tick()
+  expect not drop.is_coming_down() and drop.roses_caught() == 0
+  expect drop.played_out().roses_caught() == 1
+}
