@@ -40,6 +40,14 @@ pub type Drop {
   // She never stops with ribbon still round her, or with her feet on the stage.
   claim if @phase is :settling(_) | :at_rest { @ribbon.came_off.size == @ribbon.went_on.size }
   claim if @phase is :at_rest { @ribbon.above < headroom }
+  // She pauses only at the very end of a slipknot, and for no more than seven tenths of a second.
+  claim if @phase is :paused(left) {
+    @ribbon.came_off.last() == some(Wrap.knot) and @ribbon.loosened == 0 and 1 <= left <= 84
+  }
+
+spec fn has_just_shed(wrap: Wrap, before: Ribbon, after: Ribbon) -> Bool {
+  after.came_off == before.came_off + [wrap]
+}
 
 spec fn is_within_reach(rose: Vector, waist: Vector) -> Bool {
   (across, down) = (waist.x - rose.x, waist.y - rose.y)
@@ -78,6 +86,10 @@ pub fn Drop.is_clockwise(self) -> Bool {
 // How far she has turned from upright, in radians. It's read off the ribbon, so the turns that are
 // seen are the turns that are counted.
 pub fn Drop.rotation(self) -> F64 {
+  claim if @is_clockwise() { 0.0 <= result < tau } else { -tau < result <= 0.0 }
+  claim (result != 0.0)
+    == (@ribbon.loosened > 0 and @ribbon.outermost() is some(:arms | :knees | :waist))
+
   wrap = @ribbon.outermost() else return 0.0
   if not wrap.is_turn { return 0.0 }
   turned = tau * F64(@ribbon.loosened) / F64(wrap.length)
@@ -91,6 +103,24 @@ pub fn Drop.tick(edit self) {
   // Once it's over, or she has hit the stage, no further turn is counted.
   claim if old @is_over() { identical(self, old self) }
   claim if old @phase is :paused(_) { @ribbon.above == old @ribbon.above }
+
+  // A slipknot holds her for 84 ticks, unless she swings into the stage. Nothing else stops her
+  // fall while there's ribbon on her.
+  claim if has_just_shed(:knot, old @ribbon, @ribbon) { @phase is :paused(84) | :fallen }
+  claim if old @phase is :paused(left) and @phase != :fallen {
+    @phase == if left == 1 { :unrolling } else { :paused(left - 1) }
+  }
+
+  claim if old @phase == :unrolling and old @ribbon.wound() > 0 {
+    @ribbon.above > old @ribbon.above
+  }
+
+  // A hitch reverses her spin and her swing, and no other wrap does.
+  claim (@is_clockwise() != old @is_clockwise()) == has_just_shed(:hitch, old @ribbon, @ribbon)
+  claim if old @is_coming_down() {
+    swing = if has_just_shed(:hitch, old @ribbon, @ribbon) { -(old @swing) } else { old @swing }
+    identical((@angle, @swing), swayed(@ribbon.above, old @angle, swing))
+  }
 
   // The roses stay where they were hung. She catches just those that come within 62 centimeters of
   // her waist, and keeps them.
@@ -109,7 +139,7 @@ pub fn Drop.tick(edit self) {
   }
 
   @ticks += 1
-  @sway()
+  (@angle, @swing) = swayed(@ribbon.above, @angle, @swing)
   catch_roses(edit @roses, @place())
   if @is_on_the_stage() { @phase = :fallen }
 }
@@ -156,14 +186,17 @@ fn Drop.settle(edit self, ticks_left: Int) {
 }
 
 // Unlike a real pendulum, she keeps her speed as the ribbon lengthens, so she uses the whole stage.
-fn Drop.sway(edit self) {
-  radius = centimeters(@ribbon.above)
-  @swing -= (gravity * @angle.sin() + @swing * air_drag) * tick_seconds
-  @angle += @swing / radius * tick_seconds
-  if (radius * @angle.sin()).abs() > wings {
-    @angle = (wings / radius).asin().copysign(@angle)
-    @swing = (@swing * 0.5).copysign(-@angle)
+// It gives her angle and her swing a tick later.
+fn swayed(above: Int, angle: F64, swing: F64) -> (F64, F64) {
+  radius = centimeters(above)
+  next_swing = swing - (gravity * angle.sin() + swing * air_drag) * tick_seconds
+  next_angle = angle + next_swing / radius * tick_seconds
+  if (radius * next_angle.sin()).abs() > wings {
+    at_the_curtain = (wings / radius).asin().copysign(next_angle)
+    return (at_the_curtain, (next_swing * 0.5).copysign(-at_the_curtain))
   }
+
+  (next_angle, next_swing)
 }
 
 fn catch_roses(edit roses: List<Rose>, waist: Vector) {

@@ -93,3 +93,38 @@ test "a rose that only her last swing reaches is caught" {
   expect not drop.is_coming_down() and drop.roses_caught() == 0
   expect drop.played_out().roses_caught() == 1
 }
+
+// How far she moves round the rigging in the next tick, in centimeters toward the right.
+fn tick_and_measure(edit drop: Drop) -> F64 {
+  before = drop.angle
+  drop.tick()
+  (drop.angle - before) * centimeters(drop.ribbon.above)
+}
+
+test "in full swing she's turned back by every hitch, and by nothing else but a curtain" (
+  wraps: List<Wrap>,
+  pull: Pull,
+) {
+  var drop = drop_of(wraps + [:hitch, :knees], pull: pull)
+  var last_shift = 0.0
+  while drop.is_coming_down() {
+    (was_clockwise, was_clear) = (drop.is_clockwise(), 140.0 < drop.place().x < 1060.0)
+    shift = tick_and_measure(edit drop)
+    if last_shift.abs() > 0.2 and was_clear and 140.0 < drop.place().x < 1060.0 {
+      expect (shift * last_shift < 0.0) == (drop.is_clockwise() != was_clockwise)
+    }
+
+    last_shift = shift
+  }
+}
+
+test "after any other wrap, she comes up to each turn's own pace" {
+  for (wrap, millimeters_a_tick) in [(Wrap.arms, 14), (Wrap.knees, 10), (Wrap.waist, 7)] {
+    var drop = drop_of([wrap, wrap, each(Wrap.arms, Wrap.knees, Wrap.waist, Wrap.hitch, Wrap.knot)])
+    run_until_off(edit drop, 2)
+    for _ in 0..20 { drop.tick() }
+    before = drop.ribbon.above
+    for _ in 0..10 { drop.tick() }
+    expect drop.ribbon.above - before == 10 * millimeters_a_tick
+  }
+}

@@ -1,5 +1,6 @@
 // The names that the announcer gives to what she has done. They're read from the wraps that have
 // come right off her, and never from the ones that were only wound.
+import ./drop { Drop }
 import ./ribbon { Ribbon }
 import ./wrap { Wrap }
 
@@ -163,4 +164,11 @@ pub fn latest_call(ribbon: Ribbon) -> Text? {
 pub proof fn calls_ignore_what_is_still_on(one: Ribbon, other: Ribbon) {
   require one.came_off == other.came_off
   claim latest_call(one) == latest_call(other)
+}
+
+// He calls a turn "back" just when she's spinning the other way from how she set off.
+pub proof fn back_is_against_her_first_spin(drop: Drop) {
+  claim if latest_trick(drop.ribbon) is some(trick) and trick.wrap.is_turn {
+    trick.is_backward == (drop.is_clockwise() != (drop.pull <= 0))
+  }
 }
