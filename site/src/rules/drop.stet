@@ -4,6 +4,7 @@ import math { tau }
 import ./ribbon { Ribbon }
 import ./theater { centimeters, headroom, wings }
 import ./vector { Vector }
+import ./verdict { landing_of }
 import ./wrap { Wrap }
 
 pub const ticks_a_second = 120
@@ -40,6 +41,8 @@ pub type Drop {
   // She never stops with ribbon still round her, or with her feet on the stage.
   claim if @phase is :settling(_) | :at_rest { @ribbon.came_off.size == @ribbon.went_on.size }
   claim if @phase is :at_rest { @ribbon.above < headroom }
+  // She has never fallen on a ribbon that's too short to reach the stage.
+  claim if @phase is :fallen { @ribbon.above >= headroom }
   // She pauses only at the very end of a slipknot, and for no more than seven tenths of a second.
   claim if @phase is :paused(left) {
     @ribbon.came_off.last() == some(Wrap.knot) and @ribbon.loosened == 0 and 1 <= left <= 84
@@ -103,6 +106,18 @@ pub fn Drop.tick(edit self) {
   // Once it's over, or she has hit the stage, no further turn is counted.
   claim if old @is_over() { identical(self, old self) }
   claim if old @phase is :paused(_) { @ribbon.above == old @ribbon.above }
+
+  // She has fallen just when her toes have reached the stage, allowing for the ribbon's slant.
+  claim if not old @is_over() {
+    (@phase == :fallen)
+      == (@ribbon.above >= headroom and F64(@ribbon.above) * @angle.cos() >= F64(headroom))
+  }
+
+  // She comes to rest straight below the rigging.
+  claim if not old @is_over() and @phase == :at_rest { @angle == 0.0 }
+
+  // The forecast is the same at every tick.
+  claim landing_of(@ribbon) == landing_of(old @ribbon)
 
   // A slipknot holds her for 84 ticks, unless she swings into the stage. Nothing else stops her
   // fall while there's ribbon on her.
@@ -188,6 +203,9 @@ fn Drop.settle(edit self, ticks_left: Int) {
 // Unlike a real pendulum, she keeps her speed as the ribbon lengthens, so she uses the whole stage.
 // It gives her angle and her swing a tick later.
 fn swayed(above: Int, angle: F64, swing: F64) -> (F64, F64) {
+  // Once she hangs still, she stays so.
+  claim if above > 0 and angle == 0.0 and swing == 0.0 { result == (0.0, 0.0) }
+
   radius = centimeters(above)
   next_swing = swing - (gravity * angle.sin() + swing * air_drag) * tick_seconds
   next_angle = angle + next_swing / radius * tick_seconds
@@ -211,7 +229,10 @@ fn catch_roses(edit roses: List<Rose>, waist: Vector) {
   }
 }
 
-fn Drop.is_on_the_stage(self) -> Bool { F64(@ribbon.above) * @angle.cos() >= F64(headroom) }
+// The second test implies the first, but the prover doesn't know that a cosine is at most 1.
+fn Drop.is_on_the_stage(self) -> Bool {
+  @ribbon.above >= headroom and F64(@ribbon.above) * @angle.cos() >= F64(headroom)
+}
 
 pub data Step { place: Vector, wrap: Wrap? }
 

@@ -128,3 +128,13 @@ test "after any other wrap, she comes up to each turn's own pace" {
     expect drop.ribbon.above - before == 10 * millimeters_a_tick
   }
 }
+
+test "on a ribbon that only just reaches, she swings clear of the stage until she hangs straight" {
+  var drop = Drop(Ribbon.wound_with(7450, [:waist]), 30)
+
+  // Her swing has faded to nothing one tick before the settling ends.
+  while drop.phase is not :settling(2) and not drop.is_over() { drop.tick() }
+  expect drop.phase == :settling(2) and drop.ribbon.above == headroom
+  drop.tick()
+  expect drop.phase == :fallen
+}

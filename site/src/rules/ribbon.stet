@@ -23,6 +23,8 @@ pub type Ribbon {
   claim every i in 0..@came_off.size { @came_off[i] == @went_on[@went_on.size - 1 - i] }
   // Wound and free ribbon always add up to the same length.
   claim wound_length(@went_on, @came_off.size, @loosened) + @above + @tail == ribbon_length
+  // The tail is whatever winding left, however far she has fallen.
+  claim @tail == ribbon_length - @perch - length_of(@went_on)
   claim @tail >= 0 and @loosened >= 0
   // A wrap has come off when she has fallen its whole length, and not before or after.
   claim @above == @perch + length_of(@came_off) + @loosened

@@ -14,6 +14,14 @@ pub type Landing = too_high(gap: Int) | just_above(gap: Int) | on_the_stage
 
 // Where she'll end up, once all that's wound has come off.
 pub fn landing_of(ribbon: Ribbon) -> Landing {
+  // It depends only on her perch and on what went on, and not on how much has come off.
+  spec left_over = headroom - ribbon.perch - ribbon.went_on.sum(wrap => wrap.length)
+  claim match result {
+    :too_high(gap) => gap == left_over and gap > 500
+    :just_above(gap) => gap == left_over and 0 < gap <= 500
+    :on_the_stage => left_over <= 0
+  }
+
   gap = headroom - ribbon.above - ribbon.wound()
   if gap <= 0 {
     :on_the_stage
@@ -59,6 +67,15 @@ pub fn judge(drop: Drop, request: Showpiece) -> Verdict? {
       and verdict.has_request == request.was_completed(drop.ribbon)
       and verdict.is_by_a_whisker() == (drop.phase == :at_rest and for_whisker == 1)
       and verdict.roses_missed == drop.roses.size - drop.roses.count(rose => rose.is_caught)
+  }
+
+  // She lands where the forecast said, and the gap that's reported is the one under her toes.
+  claim if result is some(verdict) { verdict.landing == landing_of(drop.ribbon) }
+  claim match result?.landing {
+    some(:too_high(gap) | :just_above(gap)) =>
+      drop.phase == :at_rest and gap == headroom - drop.ribbon.above
+    some(:on_the_stage) => drop.phase == :fallen
+    none => true
   }
 
   // A fall onto the stage is never applauded, and nor is a showpiece that she didn't finish.
