@@ -23,7 +23,7 @@ pub live rehearsal = @rehearsals.get(@act_number) else opening(@act_number, @act
 // This is none until she's let go, and stays after she has stopped.
 var performance: Drop? = none
 
-live waiting = Drop(@rehearsal.ribbon(), @rehearsal.pull, roses: @act.roses)
+live waiting = @rehearsal.drop(@act.roses)
 pub live drop = @performance else @waiting
 pub live is_waiting = @performance is none
 pub live is_falling = @performance is some(falling) and not falling.is_over()

@@ -1,7 +1,7 @@
 // One fall, from the moment that she's let go until she's still. It moves in fixed ticks and has no
 // chance in it, so the same wraps and the same pull give the same fall on every screen.
 import math { tau }
-import ./ribbon { Ribbon }
+import ./ribbon { Ribbon, ribbon_length }
 import ./theater { centimeters, headroom, wings }
 import ./vector { Vector }
 import ./verdict { landing_of }
@@ -47,9 +47,21 @@ pub type Drop {
   claim if @phase is :paused(left) {
     @ribbon.came_off.last() == some(Wrap.knot) and @ribbon.loosened == 0 and 1 <= left <= 84
   }
+  // The count of ticks can't overflow.
+  claim 0 <= @ticks and @ticks + ticks_to_go(@phase, @ribbon) <= 101 * ribbon_length
 
 spec fn has_just_shed(wrap: Wrap, before: Ribbon, after: Ribbon) -> Bool {
   after.came_off == before.came_off + [wrap]
+}
+
+// No more ticks than this are still to come. Each millimeter allows for a slipknot's pause.
+spec fn ticks_to_go(phase: Phase, ribbon: Ribbon) -> Int {
+  match phase {
+    :unrolling => 100 * ribbon.wound() + settling_ticks + 2
+    :paused(left) => 100 * ribbon.wound() + settling_ticks + 2 + left
+    :settling(left) => max(left, 0) + 1
+    :at_rest | :fallen => 0
+  }
 }
 
 spec fn is_within_reach(rose: Vector, waist: Vector) -> Bool {
@@ -116,6 +128,11 @@ pub fn Drop.tick(edit self) {
   // She comes to rest straight below the rigging.
   claim if not old @is_over() and @phase == :at_rest { @angle == 0.0 }
 
+  // Every tick brings the end nearer.
+  claim if not old @is_over() {
+    0 <= ticks_to_go(@phase, @ribbon) < ticks_to_go(old @phase, old @ribbon)
+  }
+
   // The forecast is the same at every tick.
   claim landing_of(@ribbon) == landing_of(old @ribbon)
 
@@ -160,8 +177,18 @@ pub fn Drop.tick(edit self) {
 }
 
 pub fn Drop.played_out(self) -> Drop {
+  claim terminates
+  claim never panics
+  claim result.is_over() and result.ribbon.went_on == @ribbon.went_on
+  claim landing_of(result.ribbon) == landing_of(@ribbon)
+
   var drop = self
-  while not drop.is_over() { drop.tick() }
+  while not drop.is_over() {
+    decreases ticks_to_go(drop.phase, drop.ribbon)
+
+    drop.tick()
+  }
+
   drop
 }
 
@@ -188,7 +215,7 @@ fn Drop.unroll(edit self) {
 
 // Her swing fades away over the ticks that are left, so that the audience isn't kept waiting.
 fn Drop.settle(edit self, ticks_left: Int) {
-  proved require @phase is :settling(_)
+  proved require @phase == :settling(ticks_left)
 
   if ticks_left > 1 {
     fade = 1.0 - 2.0 / F64(ticks_left)

@@ -1,7 +1,10 @@
 // What the player has set up for one act. Changing a wrap in the middle means winding her again
 // from the start, so the Ribbon is always made afresh from this list.
-import ./drop { Pull }
+import ./drop { Drop, Pull }
 import ./ribbon { Perch, Ribbon, ribbon_length }
+import ./tricks { Showpiece }
+import ./vector { Vector }
+import ./verdict { judge, landing_of }
 import ./wrap { Wrap }
 
 // The id lets a row keep its focus as it's moved.
@@ -36,6 +39,22 @@ pub fn Rehearsal.ribbon(self) -> Ribbon {
   claim result.perch == @perch and result.above == @perch and result.came_off.is_empty()
 
   Ribbon.wound_with(@perch, @cues.map(cue => cue.wrap))
+}
+
+// She's wound, pulled aside and waiting to be let go.
+pub fn Rehearsal.drop(self, roses: [Vector]) -> Drop { Drop(@ribbon(), @pull, roses: roses) }
+
+// From the player's list to the end of the drop.
+pub proof fn goes_as_rehearsed(rehearsal: Rehearsal, roses: [Vector], request: Showpiece) {
+  spec end = rehearsal.drop(roses).played_out()
+  spec (cues, off) = (rehearsal.cues, end.ribbon.came_off)
+
+  // She performs the list from its last wrap back, and all of it unless she hits the stage.
+  claim every i in 0..off.size { off[i] == cues[cues.size - 1 - i].wrap }
+  claim end.phase == :fallen or off.size == cues.size
+
+  // She lands where the forecast said before she was let go.
+  claim judge(end, request)?.landing == some(landing_of(rehearsal.ribbon()))
 }
 
 // How much of her path the chalk line shows. It's two seconds at first, and each drop adds to it.

@@ -34,8 +34,8 @@ pub type Ribbon {
     @loosened < @went_on[@went_on.size - 1 - @came_off.size].length
   }
 
-fn wound_length(went_on: [Wrap], off_count: Int, loosened: Int) -> Int {
-  length_of(went_on[..went_on.size - off_count]) - loosened
+spec fn wound_length(went_on: [Wrap], off_count: Int, loosened: Int) -> Int {
+  went_on[..went_on.size - off_count].sum(wrap => wrap.length) - loosened
 }
 
 pub fn Ribbon.new(perch: Perch) -> Ribbon {
@@ -53,9 +53,10 @@ pub fn Ribbon.wound_with(perch: Perch, wraps: [Wrap]) -> Ribbon {
 }
 
 pub fn Ribbon.wound(self) -> Int {
-  claim result >= 0 and result + @free() == ribbon_length
+  claim result >= 0 and result + @free() == 10_000
+  claim result == wound_length(@went_on, @came_off.size, @loosened)
 
-  wound_length(@went_on, @came_off.size, @loosened)
+  length_of(@still_on()) - @loosened
 }
 
 pub fn Ribbon.free(self) -> Int { @above + @tail }
