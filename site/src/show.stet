@@ -31,6 +31,11 @@ pub live path = @waiting.path()
 pub live landing = landing_of(@waiting.ribbon)
 pub live verdict = judge(@drop, @act.request)
 
+// The drop that's shown is always the one that's in the list, among the roses of the open act.
+tested claim @drop.ribbon.went_on == @rehearsal.cues.map(cue => cue.wrap)
+tested claim @drop.pull == @rehearsal.pull and @drop.ribbon.perch == @act.answer.perch
+tested claim @drop.roses.map(rose => rose.place) == @act.roses
+
 // The first act is partly wound, so that a newcomer's first drag is rewarded with a tumble.
 fn opening(number: Int, chosen: Act) -> Rehearsal {
   var fresh = Rehearsal(chosen.answer.perch)

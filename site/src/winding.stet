@@ -89,9 +89,8 @@ view Wraps() {
 }
 
 view Gauge() {
-  // One is rounded down and the other up, so that the figures add up in mid-fall too.
-  live wound = show.drop.ribbon.wound() / 10 * 10
-  live free = show.drop.ribbon.free().ceil_div(10) * 10
+  live wound = show.drop.ribbon.rounded().0
+  live free = show.drop.ribbon.rounded().1
 
   <div class="gauge">
     <div class="bar" aria-hidden="true">

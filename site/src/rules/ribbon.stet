@@ -61,6 +61,15 @@ pub fn Ribbon.wound(self) -> Int {
 
 pub fn Ribbon.free(self) -> Int { @above + @tail }
 
+// The wound and the free millimeters, to the centimeter. One is rounded down and the other up, so
+// that they add up in mid-fall too.
+pub fn Ribbon.rounded(self) -> (Int, Int) {
+  claim result.0 + result.1 == 10_000
+  claim result.0 % 10 == 0 and @wound() - 10 < result.0 <= @wound()
+
+  (@wound() / 10 * 10, @free().ceil_div(10) * 10)
+}
+
 // The wraps that are still on her, from the innermost to the outermost.
 pub fn Ribbon.still_on(self) -> [Wrap] { @went_on[..@went_on.size - @came_off.size] }
 
