@@ -43,6 +43,7 @@ test "stopping short is no success, and she can try again as she was" {
   tab = take_a_seat()
   perform(tab, "Arms Arms Waist", -50)
   expect tab.is_visible("She caught 1 of 2 roses, and stopped 2.85 m up, which is too high.")
+  expect tab.is_visible("Not quite") and tab.is_visible("Voilà!") and not tab.is_visible("Next act")
   tab.click("Try again")
   expect tab.count(css(".review")) == 0
   expect listed(tab) == "Waist Arms Arms" and tab.is_visible("50° left")
@@ -52,4 +53,16 @@ test "with nothing wound there's nothing to name" {
   tab = take_a_seat()
   perform(tab, "", 30)
   expect tab.texts(css(".tricks li")) == ["No tricks at all"]
+}
+
+test "a screen that stalls slows her down, and she misses nothing" {
+  tab = take_a_seat()
+  wind(tab, "Arms Waist Arms Arms Arms Waist")
+  tab.type("Pull", "-50")
+  tab.set_frame_rate(1)
+  tab.click("Let go")
+  wait(10s)
+  expect tab.count(css(".review")) == 0
+  wait(20s)
+  expect tab.is_visible("She caught both roses, and stopped 5 cm above the stage.")
 }

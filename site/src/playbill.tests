@@ -95,3 +95,21 @@ test "a success with no showpiece and no whisker gets one star" {
   expect tab.is_visible("Brava!") and tab.count(css(".stars .earned")) == 1
   expect listed(tab, selector: ".star") == "★ ☆ ☆"
 }
+
+test "a whisker earns its star without the showpiece" {
+  tab = take_a_seat()
+  perform(tab, "Arms Waist Arms Arms Waist Arms", -50)
+  expect tab.is_visible("Brava! Brava!") and tab.count(css(".stars .earned")) == 2
+  expect listed(tab, selector: ".star") == "★ ☆ ★" and tab.is_visible(role(:tab, "Act 1, 2 stars"))
+}
+
+test "a crash wins nothing, even with every rose and the showpiece" {
+  tab = take_a_seat()
+  perform(tab, "Arms Arms Waist Arms Arms Arms Waist", -50)
+  expect tab.is_visible("She caught both roses, and hit the stage.")
+  expect listed(tab, selector: ".showpiece") == "The Windmill"
+  expect tab.is_visible("Clonk!") and tab.is_visible("Is there a carpenter in the house?")
+  expect listed(tab, selector: ".star") == "☆ ☆ ☆" and not tab.is_visible("Next act")
+  tab.reload()
+  expect tab.is_visible(role(:tab, "Act 1, 0 stars")) and tab.is_visible("First Steps")
+}

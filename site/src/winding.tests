@@ -11,10 +11,13 @@ test "the last wrap on is at the top, and the gauge follows the winding" {
   expect listed(tab) == "Slipknot Waist Hitch Knees Arms"
   expect tab.is_visible("2.80 m wound + 7.20 m free = 10 m")
   expect tab.is_visible("She'll stop 2.85 m up. Wind more.")
+  expect tab.count(css(".forecast.good, .forecast.bad")) == 0
   for _ in 0..2 { tab.click("Arms") }
   expect tab.is_visible("She'll stop 45 cm above the stage.")
+  expect tab.count(css(".forecast.good")) == 1
   tab.click("Knees")
   expect tab.is_visible("Too much! She'll hit the stage.")
+  expect tab.count(css(".forecast.bad")) == 1
 }
 
 test "a wrap that the tail is too short for can't be chosen" {

@@ -138,3 +138,16 @@ test "on a ribbon that only just reaches, she swings clear of the stage until sh
   drop.tick()
   expect drop.phase == :fallen
 }
+
+test "the chalk line is the way that she really goes, tick for tick" (
+  wraps: List<Wrap>,
+  pull: Pull,
+) {
+  var drop = drop_of(wraps, pull: pull, roses: [at(600.0, 400.0)])
+  path = drop.path()
+  for tick, step in path {
+    expect step.place == drop.place() and step.wrap == drop.move()
+    expect drop.is_coming_down() == (tick < path.size - 1)
+    drop.tick()
+  }
+}
