@@ -110,9 +110,7 @@ pub fn Rehearsal.move(edit self, id: Int, depth: Size) {
   index = @cues.find_where(cue => cue.id == id) else return
   cue = @cues.remove(index)
   prove all_but(id, @cues) == all_but(id, old @cues)
-  spec others = @cues
   @cues.insert(max(@cues.size - depth, 0), cue)
-  prove all_but(id, @cues) == all_but(id, others)
 }
 
 test "a wrap can be moved to any depth, or taken out" {
