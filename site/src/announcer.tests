@@ -66,3 +66,11 @@ test "a screen that stalls slows her down, and she misses nothing" {
   wait(20s)
   expect tab.is_visible("She caught both roses, and stopped 5 cm above the stage.")
 }
+
+test "a pause that a crash cuts short isn't named" {
+  tab = take_a_seat()
+  perform(tab, "Slipknot Knees Arms Arms Arms Arms", 20)
+  expect tab.is_visible("Clonk!")
+  expect tab.texts(css(".tricks li")) == ["Quadruple cartwheel", "Somersault", "The Windmill"]
+  expect listed(tab, selector: ".cue.off b") == "Arms Arms Arms Arms Knees"
+}
