@@ -147,6 +147,9 @@ pub fn Drop.tick(edit self) {
     @ribbon.above > old @ribbon.above
   }
 
+  // Whatever has come off is named as a trick, so a slipknot comes off just as its pause ends.
+  claim has_just_shed(:knot, old @ribbon, @ribbon) == (old @phase == :paused(1))
+
   // A hitch reverses her spin and her swing, and no other wrap does.
   claim (@is_clockwise() != old @is_clockwise()) == has_just_shed(:hitch, old @ribbon, @ribbon)
   claim if old @is_coming_down() {

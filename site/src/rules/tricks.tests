@@ -1,3 +1,5 @@
+import ./drop { Pull }
+
 // A ribbon wound so that she would perform `moves` in order, after she has fallen this far.
 fn fallen(moves: [Wrap], millimeters: Int = 9000) -> Ribbon {
   var ribbon = Ribbon.wound_with(1000, moves.reversed())
@@ -51,4 +53,19 @@ test "he calls a turn back in mid-fall, and names the showpiece that it finishes
     "Reversal!", "Reversal!", "Back cartwheel! The Boomerang!", "Double back cartwheel!", "Pause!",
     "Reversal!", "Somersault!",
   ]
+}
+
+// She starts near the stage, so that a crash cuts many of the pauses short.
+test "he names as many pauses as she has held in full, and never one before it's over" (
+  wraps: List<Wrap>,
+  pull: Pull,
+) {
+  var drop = Drop(Ribbon.wound_with(7000, wraps + [:knot, :knees]), pull)
+  var ticks_held = 0
+  while not drop.is_over() {
+    if drop.phase is :paused(_) { ticks_held += 1 }
+    drop.tick()
+    pauses = completed(drop.ribbon).filter(trick => trick.wrap == :knot).sum(trick => trick.count)
+    expect pauses == ticks_held / 84
+  }
 }
