@@ -41,10 +41,7 @@ view WindButton(wrap: Wrap) {
 // The outermost wrap is at the top, so the list reads downward as she falls.
 view Wraps() {
   live cues = show.rehearsal.cues.reversed()
-
-  // A slipknot is crossed off only when its pause is over.
-  live off_count =
-    show.drop.ribbon.came_off.size - (if show.drop.phase is :paused(_) { 1 } else { 0 })
+  live off_count = show.drop.ribbon.came_off.size
 
   <div class="wraps">
     <header>

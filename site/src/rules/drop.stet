@@ -43,9 +43,11 @@ pub type Drop {
   claim if @phase is :at_rest { @ribbon.above < headroom }
   // She has never fallen on a ribbon that's too short to reach the stage.
   claim if @phase is :fallen { @ribbon.above >= headroom }
-  // She pauses only at the very end of a slipknot, and for no more than seven tenths of a second.
+  // She pauses only on a slipknot's last millimeter, and for no more than seven tenths of a second.
   claim if @phase is :paused(left) {
-    @ribbon.came_off.last() == some(Wrap.knot) and @ribbon.loosened == 0 and 1 <= left <= 84
+    @ribbon.outermost() == some(Wrap.knot)
+      and @ribbon.loosened == Wrap.knot.length - 1
+      and 1 <= left <= 84
   }
   // The count of ticks can't overflow.
   claim 0 <= @ticks and @ticks + ticks_to_go(@phase, @ribbon) <= 101 * ribbon_length
@@ -58,7 +60,7 @@ spec fn has_just_shed(wrap: Wrap, before: Ribbon, after: Ribbon) -> Bool {
 spec fn ticks_to_go(phase: Phase, ribbon: Ribbon) -> Int {
   match phase {
     :unrolling => 100 * ribbon.wound() + settling_ticks + 2
-    :paused(left) => 100 * ribbon.wound() + settling_ticks + 2 + left
+    :paused(left) => 100 * (ribbon.wound() - 1) + settling_ticks + 2 + left
     :settling(left) => max(left, 0) + 1
     :at_rest | :fallen => 0
   }
@@ -84,13 +86,9 @@ pub fn Drop.is_coming_down(self) -> Bool { @phase is :unrolling | :paused(_) }
 pub fn Drop.place(self) -> Vector { theater.place_of(@ribbon.above, @angle) }
 pub fn Drop.roses_caught(self) -> Size { @roses.count(rose => rose.is_caught) }
 
-// The wrap that she's performing. A slipknot goes on until its pause is over.
+// The wrap that she's performing.
 pub fn Drop.move(self) -> Wrap? {
-  match @phase {
-    :unrolling => @ribbon.outermost()
-    :paused(_) => some(:knot)
-    else => none
-  }
+  if @is_coming_down() { @ribbon.outermost() } else { none }
 }
 
 // She starts by rolling the way that she swings, and each hitch turns that round.
@@ -117,7 +115,6 @@ pub fn Drop.tick(edit self) {
 
   // Once it's over, or she has hit the stage, no further turn is counted.
   claim if old @is_over() { identical(self, old self) }
-  claim if old @phase is :paused(_) { @ribbon.above == old @ribbon.above }
 
   // She has fallen just when her toes have reached the stage, allowing for the ribbon's slant.
   claim if not old @is_over() {
@@ -138,13 +135,17 @@ pub fn Drop.tick(edit self) {
 
   // A slipknot holds her for 84 ticks, unless she swings into the stage. Nothing else stops her
   // fall while there's ribbon on her.
-  claim if has_just_shed(:knot, old @ribbon, @ribbon) { @phase is :paused(84) | :fallen }
+  claim if old @phase == :unrolling and @phase is :paused(left) { left == 84 }
+  claim if old @phase is :paused(left) {
+    @ribbon.above == old @ribbon.above + (if left == 1 { 1 } else { 0 })
+  }
+
   claim if old @phase is :paused(left) and @phase != :fallen {
     @phase == if left == 1 { :unrolling } else { :paused(left - 1) }
   }
 
   claim if old @phase == :unrolling and old @ribbon.wound() > 0 {
-    @ribbon.above > old @ribbon.above
+    @ribbon.above > old @ribbon.above or @phase is :paused(_) | :fallen
   }
 
   // Whatever has come off is named as a trick, so a slipknot comes off just as its pause ends.
@@ -168,7 +169,7 @@ pub fn Drop.tick(edit self) {
 
   match @phase {
     :unrolling => @unroll()
-    :paused(left) => @phase = if left > 1 { :paused(left - 1) } else { :unrolling }
+    :paused(left) => @pause(left)
     :settling(left) => @settle(left)
     :at_rest | :fallen => return
   }
@@ -206,13 +207,26 @@ fn Drop.unroll(edit self) {
   // She takes a moment to reach each wrap's pace, as a yo-yo does.
   @pace += (F64(wrap.pace) - @pace) * 7.0 * tick_seconds
   amount = (@pace * tick_seconds).round().to_int_clamped(1, wrap.length)
-  match @ribbon.let_out(amount) {
-    some(:hitch) => @swing = -@swing
-    some(:knot) => {
-      @pace = 0.0
-      @phase = :paused(pause_ticks)
-    }
-    else => {}
+  remaining = wrap.length - @ribbon.loosened
+
+  // A slipknot catches on its last millimeter, so it isn't off until its pause is over.
+  if wrap == :knot and amount >= remaining {
+    _ = @ribbon.let_out(remaining - 1)
+    @pace = 0.0
+    @phase = :paused(pause_ticks)
+  } else if @ribbon.let_out(amount) == some(Wrap.hitch) {
+    @swing = -@swing
+  }
+}
+
+fn Drop.pause(edit self, ticks_left: Int) {
+  proved require @phase == :paused(ticks_left)
+
+  if ticks_left > 1 {
+    @phase = :paused(ticks_left - 1)
+  } else {
+    @phase = :unrolling
+    _ = @ribbon.let_out(1)
   }
 }
 

@@ -29,9 +29,11 @@ test "a hitch reverses both her swing and her spin" {
 
 test "a slipknot holds her for seven tenths of a second, while she swings on" {
   var drop = drop_of([:waist, :knot], pull: 40)
-  run_until_off(edit drop, 1)
+  while drop.phase == :unrolling { drop.tick() }
   start = drop.place()
-  for _ in 0..84 { drop.tick() }
+  for _ in 0..83 { drop.tick() }
+  expect drop.ribbon.above == 2499 and drop.ribbon.came_off.is_empty()
+  drop.tick()
   expect drop.ribbon.above == 2500 and drop.place().x < start.x - 100.0
   drop.tick()
   expect drop.ribbon.above > 2500
