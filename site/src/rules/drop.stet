@@ -73,6 +73,7 @@ spec fn is_within_reach(rose: Vector, waist: Vector) -> Bool {
 
 pub fn Drop.new(take ribbon: Ribbon, pull: Pull, roses: [Vector] = []) -> Drop {
   claim identical(result.ribbon, old ribbon) and result.pull == pull and result.phase == :unrolling
+  claim result.ticks == 0
 
   // Every rose is hung where it was asked for, and she starts with none of them.
   claim result.roses.size == roses.size
@@ -124,6 +125,9 @@ pub fn Drop.tick(edit self) {
 
   // She comes to rest straight below the rigging.
   claim if not old @is_over() and @phase == :at_rest { @angle == 0.0 }
+
+  // The announcer and the painters tell that she has been let go by the count of ticks.
+  claim if not old @is_over() { @ticks == old @ticks + 1 }
 
   // Every tick brings the end nearer.
   claim if not old @is_over() {

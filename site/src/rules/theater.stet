@@ -12,6 +12,10 @@ pub const wings = 470.0
 // With this much ribbon above her, her toes touch the stage.
 pub const headroom = 7850
 
+// The rules judge a landing by the ribbon, so that has to agree with the stage that's painted. Her
+// toes are 85 centimeters below her waist.
+claim rigging.y + centimeters(headroom) + 85.0 == floor
+
 // She has stopped "just above the stage" if the gap under her toes is no more than this.
 pub const widest_gap = 500
 
