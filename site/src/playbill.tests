@@ -54,11 +54,16 @@ test "leaving an act in mid-fall earns nothing, and each act keeps its own windi
   expect listed(tab) == "Waist Arms Arms Arms Waist Arms" and tab.is_visible("50° left")
 }
 
-test "saved stars that make no sense are ignored" {
+test "saved stars are read back, unless they make no sense" {
   tab = open_blank_tab()
-  tab.store(:local, "progress", `{"best":{"0":9}}`)
+  tab.store(:local, "progress", `{"best":[[0,2]]}`)
   tab.visit("/")
-  expect tab.is_visible(role(:tab, "Act 1, 0 stars")) and tab.is_visible("First Steps")
+  expect tab.is_visible(role(:tab, "Act 1, 2 stars")) and tab.is_visible("The Slow Waltz")
+  for nonsense in [`{"best":[[0,9]]}`, `{"best":{"0":9}}`] {
+    tab.store(:local, "progress", nonsense)
+    tab.reload()
+    expect tab.is_visible(role(:tab, "Act 1, 0 stars")) and tab.is_visible("First Steps")
+  }
 }
 
 test "winning an encore leads to another" {
