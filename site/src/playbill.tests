@@ -118,3 +118,11 @@ test "a crash wins nothing, even with every rose and the showpiece" {
   tab.reload()
   expect tab.is_visible(role(:tab, "Act 1, 0 stars")) and tab.is_visible("First Steps")
 }
+
+test "a winding and its pull outlast a reload" {
+  tab = take_a_seat()
+  wind(tab, "Knees Hitch Waist")
+  tab.type("Pull", "35")
+  tab.reload()
+  expect listed(tab) == "Waist Hitch Knees" and tab.is_visible("35° right")
+}
