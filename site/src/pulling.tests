@@ -68,6 +68,9 @@ test "the chalk line reaches further after each drop" {
   tab.click("Hoist her up")
   wait(1s)
   expect has_chalk_near(tab, 700.0) and not has_chalk_near(tab, 860.0)
+  tab.reload()
+  wait(1s)
+  expect has_chalk_near(tab, 700.0) and not has_chalk_near(tab, 860.0)
 }
 
 test "the mark for her toes is as high as the forecast says" {

@@ -5,6 +5,7 @@ import ./rules/acts { Act }
 import ./rules/drop { Drop, Pull, tick_seconds, widest_pull }
 import ./rules/encore { act_numbered }
 import ./rules/progress { Progress }
+import ./rules/promptbook { Promptbook }
 import ./rules/rehearsal { Rehearsal }
 import ./rules/tune
 import ./rules/verdict { Stars, judge, landing_of }
@@ -17,8 +18,10 @@ pub var act_number: Size = @saved.value.first_unwon()
 pub live act = act_numbered(@act_number)
 
 // Each act keeps its own winding, from the first time that it's changed.
-var rehearsals = Map<Int, Rehearsal>()
-pub live rehearsal = @rehearsals.get(@act_number) else opening(@act_number, @act)
+live promptbook = storage.slot("promptbook", Promptbook {}, on.outside_change: follow_other_tab())
+
+pub live rehearsal =
+  @promptbook.value.page_for(@act_number, @act.answer.perch) else opening(@act_number, @act)
 
 // This is none until she's let go, and stays after she has stopped.
 var performance: Drop? = none
@@ -55,9 +58,15 @@ pub fn open_act(number: Size) {
 // Any change brings her back up first, so nothing is ever wound in mid-air.
 fn rearrange(change: fn(edit Rehearsal)) {
   hoist()
-  var changed = @rehearsal
+  var changed = copy @rehearsal
   change(edit changed)
-  @rehearsals[@act_number] = changed
+  number = @act_number
+  @promptbook.change(it => it.write(number, changed))
+}
+
+// A change that's made to this act in another tab brings her back up too.
+fn follow_other_tab() {
+  if @drop.ribbon.went_on != @waiting.ribbon.went_on or @drop.pull != @waiting.pull { hoist() }
 }
 
 pub fn wind(wrap: Wrap) {

@@ -1,10 +1,10 @@
-import test_tabs { BrowserTab, css, role }
+import random
+import test_tabs { BrowserTab, open_blank_tab, role, wait }
 import ./audience { listed, take_a_seat }
 
 with test_tabs
 
 type Change = wind_arms | tie_a_hitch | unwind | unwind_all | move_down | pull | go | other_act
-type Changes = List<Change> where it.size <= 10
 
 fn make(tab: BrowserTab, change: Change) {
   match change {
@@ -32,11 +32,70 @@ fn setups(tab: BrowserTab) -> List<Text> {
   })
 }
 
-test "whatever the player has set up is there after a reload" (changes: Changes) {
-  set_time_limit(2m)
+test "whatever the player has set up is there after a reload" {
+  set_time_limit(3m)
   tab = take_a_seat()
-  for change in changes { make(tab, change) }
-  before = setups(tab)
-  tab.reload()
-  expect setups(tab) == before
+  var chance = random.new(each(1, 2, 3))
+  var changes = Change.all[..] + Change.all
+  chance.shuffle(edit changes)
+  for run in changes.chunks(4) {
+    for change in run { make(tab, change) }
+    before = setups(tab)
+    tab.reload()
+    expect setups(tab) == before
+  }
+}
+
+test "two tabs share their windings, and only a change to her own act hoists her up" {
+  set_time_limit(2m)
+  (first, second) = (take_a_seat(), take_a_seat())
+  open(second, 2)
+  first.click("Let go")
+  audience.wind(second, "Knees Hitch")
+  wait(400ms)
+  expect first.is_visible("Hoist her up")
+  open(second, 1)
+  second.press(each("a", "."))
+  wait(400ms)
+  expect first.is_visible("Let go")
+  first.press("k")
+  wait(400ms)
+  expect listed(second).starts_with("Knees Arms") and setups(first) == setups(second)
+  expect setups(first)[0] == "Hitch Knees, Straight down"
+}
+
+test "if nothing can be saved, the page says so and each act still keeps its winding" {
+  tab = take_a_seat()
+  tab.set_storage_full(true)
+  audience.wind(tab, "Knees")
+  open(tab, 2)
+  audience.wind(tab, "Hitch Waist")
+  expect setups(tab) == ["Waist Hitch, Straight down", "Knees, Straight down"]
+  expect tab.is_visible("Your changes couldn't be saved on this device.")
+}
+
+fn saved_act(perch: Int = 2200, wraps: Str = "knot", pull: Int = 10, drops: Int = 1) -> Text {
+  names = wraps.words().list()
+  cues = List.filled_by(names.size, i => "\{\"id\":{i},\"wrap\":\"{names[i]}\"}").join(",")
+  fields = "\"perch\":{perch},\"pull\":{pull},\"drops_made\":{drops},\"next_id\":9"
+  "\{\"pages\":[[0,\{{fields},\"cues\":[{cues}]}]]}"
+}
+
+test "a saved winding is read back, unless it makes no sense" {
+  set_time_limit(2m)
+  tab = open_blank_tab()
+  tab.store(:local, "promptbook", saved_act())
+  tab.visit("/")
+  expect listed(tab) == "Slipknot" and tab.is_visible("10° right")
+  for nonsense in [
+    saved_act(perch: 2000),
+    saved_act(wraps: "arms ".repeat(7)),
+    saved_act(wraps: "nose"),
+    saved_act(pull: 71),
+    saved_act(drops: -9),
+  ] {
+    tab.store(:local, "promptbook", nonsense)
+    tab.reload()
+    expect listed(tab) == "Arms Arms Waist" and tab.is_visible("Straight down")
+  }
 }

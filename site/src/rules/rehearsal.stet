@@ -1,5 +1,6 @@
 // What the player has set up for one act. Changing a wrap in the middle means winding her again
 // from the start, so the Ribbon is always made afresh from this list.
+import json { Json }
 import ./drop { Drop, Pull }
 import ./ribbon { Perch, Ribbon, ribbon_length }
 import ./tricks { Showpiece }
@@ -9,22 +10,26 @@ import ./wrap { Wrap }
 
 // The id lets a row keep its focus as it's moved.
 pub data Cue { key id: Int, wrap: Wrap }
+pub Cue is Json
 
 pub type Rehearsal {
   pub readonly perch: Perch,
   // These are in the order that they go on.
   pub readonly cues: List<Cue> = [],
   pub pull: Pull = 0,
-  pub drops_made: Int = 0,
+  pub drops_made: u32 = 0,
   next_id: Int = 0,
 }
   // The list never asks for more ribbon than there is.
   claim @perch + @cues.sum(cue => cue.wrap.length) <= ribbon_length
   // No two wraps share an id, so moving or removing one never touches another.
+  // allow(slow-guard): the ribbon has room for fewer than 50 wraps.
   claim every later in 0..@cues.size {
     every earlier in 0..later { @cues[earlier].id != @cues[later].id }
   }
   claim every cue in @cues { cue.id < @next_id }
+
+pub Rehearsal is Json
 
 spec fn all_but(id: Int, cues: [Cue]) -> [Cue] { cues.filter(cue => cue.id != id) }
 
@@ -58,7 +63,7 @@ pub proof fn goes_as_rehearsed(rehearsal: Rehearsal, roses: [Vector], request: S
 }
 
 // How much of her path the chalk line shows. It's two seconds at first, and each drop adds to it.
-pub fn Rehearsal.known_ticks(self) -> Int { 240 + 150 * @drops_made }
+pub fn Rehearsal.known_ticks(self) -> Int { 240 + 150 * Int(@drops_made) }
 
 pub fn Rehearsal.has_room_for(self, wrap: Wrap) -> Bool {
   claim result == (wrap.length <= @ribbon().tail)

@@ -1,4 +1,5 @@
 // The five things that can be done with the ribbon. Each is called a wrap.
+import json { Json }
 
 // `length` is the ribbon that a wrap takes, in millimeters, and `pace` is how fast it runs off her,
 // in millimeters a second. The first three go right round her, so each is one turn.
@@ -9,6 +10,8 @@ pub table Wrap | title: Str | length: Int | pace: Int | is_turn: Bool {
   hitch        | "Hitch"    | 200         | 1440      | false
   knot         | "Slipknot" | 300         | 1800      | false
 }
+
+pub Wrap is Json
 
 // A wider wrap lets her fall faster, and a narrower one makes more turns in a second.
 claim every wide: Wrap {
