@@ -1,4 +1,4 @@
-import test_tabs { BrowserTab, wait }
+import test_tabs { BrowserTab, open_blank_tab, role, wait }
 import ./audience { has_her_waist_at, paint_at, point_at, stage, take_a_seat, wind }
 
 with test_tabs
@@ -90,4 +90,30 @@ test "a rose is ringed only if the chalk line reaches it" {
     expect (paint_at(tab, 871.0, 486.0).a > 150) == is_ringed
     expect paint_at(tab, 310.0, 662.0).a < 150
   }
+}
+
+test "scrolling a phone with a finger on the stage doesn't cost her a winning drop" {
+  tab = open_blank_tab()
+  tab.add_touch_screen()
+  tab.visit("/")
+  tab.resize(390, 800)
+  tab.set_frame_rate(5)
+  wind(tab, "Arms Waist Arms Arms Arms Waist")
+  tab.type("Pull", "-50")
+  tab.click("Let go")
+  wait(3s)
+  tab.finger_down(stage(), 100.0, 280.0)
+  tab.finger_move(stage(), 100.0, 100.0)
+  tab.finger_up()
+  wait(5s)
+  expect tab.is_visible("Bravissima!")
+}
+
+test "Escape doesn't give one act the pull of another" {
+  tab = take_a_seat()
+  tab.type("Pull", "20")
+  drag_to(tab, 300.0, 390.0)
+  tab.press_in(role(:tab, "Act 1, 0 stars"), "right")
+  tab.press("escape")
+  expect tab.is_visible("The Slow Waltz") and tab.is_visible("Straight down")
 }
