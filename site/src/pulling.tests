@@ -117,3 +117,46 @@ test "Escape doesn't give one act the pull of another" {
   tab.press("escape")
   expect tab.is_visible("The Slow Waltz") and tab.is_visible("Straight down")
 }
+
+type Interruption = escape | leaving_the_window | lost_touch
+
+fn start_a_drag_and_call_it_off(tab: BrowserTab, interruption: Interruption) {
+  if interruption == :lost_touch {
+    tab.finger_down(stage(), 20.0, 200.0)
+    tab.finger_move(stage(), 80.0, 200.0)
+  } else {
+    tab.point_at(stage(), 20.0, 200.0)
+    tab.pointer_down()
+    tab.point_at(stage(), 80.0, 200.0)
+  }
+
+  wait(400ms)
+  expect tab.is_visible("Let go") and not tab.is_visible("20° right")
+  match interruption {
+    :escape => tab.press("escape")
+    :leaving_the_window => {
+      tab.hide()
+      tab.show()
+    }
+    :lost_touch => tab.cancel_touch()
+  }
+
+  if interruption != :lost_touch { tab.pointer_up() }
+}
+
+test "a drag that's called off leaves the page as it was, before, during and after a drop" {
+  set_time_limit(2m)
+  interruption = each(Interruption.escape, Interruption.leaving_the_window, Interruption.lost_touch)
+  tab = take_a_seat()
+  wind(tab, "Arms Waist")
+  tab.type("Pull", "20")
+  for (is_let_go, delay) in [(false, 0s), (true, 1s), (false, 4s)] {
+    if is_let_go { tab.click("Let go") }
+    wait(delay)
+    before = tab.screen()
+    start_a_drag_and_call_it_off(tab, interruption)
+    expect tab.screen() == before
+  }
+
+  expect tab.is_visible("She caught no roses, and stopped 4.05 m up, which is too high.")
+}
