@@ -6,7 +6,7 @@ import ./show
 // A press that moves fewer pixels than this is a slip, and doesn't let her go.
 const least_drag = 6.0
 
-data Grip { pointer: Int, start: Vector, pull_before: Int, is_pulling: Bool = false }
+data Grip { pointer: Int, start: Vector, is_pulling: Bool = false }
 
 var grip: Grip? = none
 
@@ -18,18 +18,27 @@ pub fn press(event: PointerEvent) {
   // A second finger is ignored. The same pointer starts afresh, in case its release was never
   // heard.
   if @grip is some(held) and held.pointer != event.id { return }
-  @grip = Grip { pointer: event.id, start: at(event.x, event.y), pull_before: show.rehearsal.pull }
+  show.put_back()
+  @grip = Grip { pointer: event.id, start: at(event.x, event.y) }
 }
 
 pub fn drag(event: PointerEvent) {
   held = @grip else return
   pointer = at(event.x, event.y)
   if held.pointer != event.id { return }
-  if not held.is_pulling and pointer.distance_to(held.start) < least_drag { return }
+  if not held.is_pulling and not begins_a_pull(pointer - held.start, event.touch) { return }
   @grip = Grip { ..held, is_pulling: true }
   toward = pointer * (width / event.width) - rigging
-  show.pull_to(toward.x.atan2(toward.y).to_degrees().round().to_int_clamped(-180, 180))
+  show.hold_at(toward.x.atan2(toward.y).to_degrees().round().to_int_clamped(-180, 180))
 }
+
+// A finger that goes up or down is about to scroll the page.
+fn begins_a_pull(shift: Vector, is_a_finger: Bool) -> Bool {
+  shift.length() >= least_drag and not (is_a_finger and shift.y.abs() > shift.x.abs())
+}
+
+expect begins_a_pull(at(0.0, 6.0), false) and not begins_a_pull(at(5.0, 0.0), false)
+expect begins_a_pull(at(-9.0, 8.0), true) and not begins_a_pull(at(8.0, -9.0), true)
 
 pub fn release(event: PointerEvent) {
   if @grip?.pointer != some(event.id) { return }
@@ -39,7 +48,7 @@ pub fn release(event: PointerEvent) {
 
 // Puts her back where she was before the drag.
 pub fn cancel() {
-  if @grip is some(held) and held.is_pulling { show.pull_to(held.pull_before) }
+  show.put_back()
   @grip = none
 }
 

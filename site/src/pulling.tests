@@ -93,6 +93,7 @@ test "a rose is ringed only if the chalk line reaches it" {
 }
 
 test "scrolling a phone with a finger on the stage doesn't cost her a winning drop" {
+  set_time_limit(2m)
   tab = open_blank_tab()
   tab.add_touch_screen()
   tab.visit("/")

@@ -20,16 +20,21 @@ pub live act = act_numbered(@act_number)
 // Each act keeps its own winding, from the first time that it's changed.
 live promptbook = storage.slot("promptbook", Promptbook {}, on.outside_change: follow_other_tab())
 
-pub live rehearsal =
+live page =
   @promptbook.value.page_for(@act_number, @act.answer.perch) else opening(@act_number, @act)
+
+// Where a drag is holding her. It changes nothing until she's let go, so it can be called off.
+var held_at: Pull? = none
+pub live rehearsal = @page.pulled_to(@held_at else @page.pull)
 
 // This is none until she's let go, and stays after she has stopped.
 var performance: Drop? = none
+live shown = if @held_at is none { @performance } else { none }
 
 live waiting = @rehearsal.drop(@act.roses)
-pub live drop = @performance else @waiting
-pub live is_waiting = @performance is none
-pub live is_falling = @performance is some(falling) and not falling.is_over()
+pub live drop = @shown else @waiting
+pub live is_waiting = @shown is none
+pub live is_falling = @shown is some(falling) and not falling.is_over()
 pub live path = @waiting.path()
 pub live landing = landing_of(@waiting.ribbon)
 pub live verdict = judge(@drop, @act.request)
@@ -58,7 +63,7 @@ pub fn open_act(number: Size) {
 // Any change brings her back up first, so nothing is ever wound in mid-air.
 fn rearrange(change: fn(edit Rehearsal)) {
   hoist()
-  var changed = copy @rehearsal
+  var changed = copy @page
   change(edit changed)
   number = @act_number
   @promptbook.change(it => it.write(number, changed))
@@ -66,7 +71,8 @@ fn rearrange(change: fn(edit Rehearsal)) {
 
 // A change that's made to this act in another tab brings her back up too.
 fn follow_other_tab() {
-  if @drop.ribbon.went_on != @waiting.ribbon.went_on or @drop.pull != @waiting.pull { hoist() }
+  begun = @performance else return
+  if begun.ribbon.went_on != @page.ribbon().went_on or begun.pull != @page.pull { hoist() }
 }
 
 pub fn wind(wrap: Wrap) {
@@ -79,15 +85,21 @@ pub fn remove(id: Int) { rearrange(it => it.remove(id)) }
 pub fn move(id: Int, depth: Size) { rearrange(it => it.move(id, depth)) }
 pub fn unwind_all() { rearrange(it => it.clear()) }
 
+fn within_range(degrees: Int) -> Pull { degrees.clamp(-widest_pull, widest_pull) }
+
 pub fn pull_to(degrees: Int) {
-  pull: Pull = degrees.clamp(-widest_pull, widest_pull)
-  rearrange(it => it.pull = pull)
+  put_back()
+  rearrange(it => it.pull = within_range(degrees))
 }
+
+pub fn hold_at(degrees: Int) { @held_at = within_range(degrees) }
+pub fn put_back() { @held_at = none }
 
 pub fn hoist() { @performance = none }
 
 pub fn let_go() {
   if not @is_waiting { return }
+  pull_to(@rehearsal.pull)
   rearrange(it => it.drops_made += 1)
   @performance = @waiting
 }

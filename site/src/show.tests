@@ -99,3 +99,17 @@ test "a saved winding is read back, unless it makes no sense" {
     expect listed(tab) == "Arms Arms Waist" and tab.is_visible("Straight down")
   }
 }
+
+test "a drop that a drag has interrupted doesn't go on if another tab has rewound her" {
+  set_time_limit(2m)
+  (first, second) = (take_a_seat(), take_a_seat())
+  first.click("Let go")
+  audience.point_at(first, 600.0, 310.0)
+  first.pointer_down()
+  audience.point_at(first, 300.0, 390.0)
+  second.press("k")
+  wait(400ms)
+  expect first.is_visible("45° left")
+  first.press("escape")
+  expect first.is_visible("Let go") and listed(first) == "Knees Arms Arms Waist"
+}

@@ -46,6 +46,8 @@ pub fn Rehearsal.ribbon(self) -> Ribbon {
   Ribbon.wound_with(@perch, @cues.map(cue => cue.wrap))
 }
 
+pub fn Rehearsal.pulled_to(self, pull: Pull) -> Rehearsal { Rehearsal { ..self, pull } }
+
 // She's wound, pulled aside and waiting to be let go.
 pub fn Rehearsal.drop(self, roses: [Vector]) -> Drop { Drop(@ribbon(), @pull, roses: roses) }
 
