@@ -62,3 +62,14 @@ test "the ribbon is gone from her once it has come off" {
   perform(tab, "Knees Knees Knees", 0)
   expect not has_ribbon_at(tab, -6.0, 42.0)
 }
+
+test "a press that's left behind in another window winds nothing" {
+  tab = take_a_seat()
+  wind(tab, "")
+  point_at(tab, -50.0, 0.0)
+  tab.pointer_down()
+  tab.hide()
+  tab.show()
+  point_at(tab, 50.0, 0.0)
+  expect listed(tab) == ""
+}
