@@ -1,4 +1,4 @@
-import test_tabs { BrowserTab, css, wait }
+import test_tabs { BrowserTab, css, role, wait }
 import ./audience { has_a_rose_at, has_her_waist_at, paint_at, stage, take_a_seat, wind }
 
 with test_tabs
@@ -44,6 +44,27 @@ test "it fits a phone, a tablet and a small laptop" {
     tab.resize(width, height)
     expect not tab.overflows_horizontally(css("html"))
     expect tab.bounding_box(stage()).width >= 290.0
+  }
+}
+
+test "once the window has been left, no canvas takes the mouse to be still pressed" {
+  set_time_limit(2m)
+  tab = take_a_seat()
+  before = tab.screen()
+  expect tab.count(css("canvas[role=img]")) == 2
+  canvas = each(stage(), role(:img, "A close-up of the acrobat"))
+  box = tab.bounding_box(canvas)
+  for sweeps in [0, 3] {
+    tab.point_at(canvas, box.width * 0.1, box.height / 2.0)
+    tab.pointer_down()
+    tab.hide()
+    tab.show()
+    for i in 0..sweeps {
+      tab.point_at(canvas, box.width * [0.9, 0.1][i % 2], box.height / 2.0)
+    }
+
+    tab.pointer_up()
+    expect tab.screen() == before
   }
 }
 
