@@ -56,6 +56,14 @@ fn release(event: PointerEvent) {
   @grip = none
 }
 
+// A button that's let go in another window may never be reported.
+task cancel_on_leaving {
+  loop {
+    await Window.wait_for(["blur"])
+    @grip = none
+  }
+}
+
 fn animate(canvas: HTMLCanvasElement) {
   var puppet = Puppet()
   var wrap_count = show.rehearsal.cues.size
