@@ -73,3 +73,19 @@ test "a press that's left behind in another window winds nothing" {
   point_at(tab, 50.0, 0.0)
   expect listed(tab) == ""
 }
+
+// Her bodice is the only teal there. It's below the middle when she sits in a heap.
+fn is_sitting_upright(tab: BrowserTab) -> Bool {
+  scale = tab.bounding_box(close_up()).width / 190.0
+  [-6.0, 0.0, 6.0].any(aside => {
+    color = tab.color_at(close_up(), (95.0 + aside) * scale, (125.0 + 42.0) * scale)
+    color.a == 255 and color.g > color.r + 40
+  })
+}
+
+test "after a crash in the middle of a turn, she sits upright as she does on the stage" {
+  tab = take_a_seat()
+  perform(tab, "Arms Arms Arms Arms Arms", 0)
+  wait(1s)
+  expect tab.is_visible("Clonk!") and is_sitting_upright(tab)
+}
