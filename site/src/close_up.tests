@@ -89,3 +89,14 @@ test "after a crash in the middle of a turn, she sits upright as she does on the
   wait(1s)
   expect tab.is_visible("Clonk!") and is_sitting_upright(tab)
 }
+
+// Four cartwheels leave 85 cm, so these crash at different points of a turn, and in both
+// directions.
+test "wherever in a turn she crashes, the close-up shows her sitting up" {
+  set_time_limit(2m)
+  tab = take_a_seat()
+  innermost = each("Arms Knees", "Arms Waist", "Arms Hitch", "Knees Slipknot", "Waist Knees")
+  perform(tab, "{innermost} Arms Arms Arms Arms", 0)
+  wait(1s)
+  expect tab.is_visible("Clonk!") and is_sitting_upright(tab)
+}
