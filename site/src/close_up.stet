@@ -1,7 +1,7 @@
 // A close-up of the acrobat, on which the ribbon can be wound by hand.
 import browser
 import math { tau }
-import ./motion/puppet { Puppet, pose_in, short_steps }
+import ./motion/puppet { Puppet, pose_in, rotation_in, short_steps }
 import ./paint/doll { paint_doll }
 import ./paint/pen { Pen, color_of, fill, fresh, glow, placed }
 import ./paint/ribbons { paint_ribbon, taut }
@@ -79,7 +79,7 @@ fn animate(canvas: HTMLCanvasElement) {
     (last_frame, wrap_count) = (now, show.rehearsal.cues.size)
     for step in short_steps(seconds) {
       puppet.take_pose(pose_in(show.drop), twirl_left * 900.0, step)
-      puppet.turn_to(show.drop.rotation(), step)
+      puppet.turn_to(rotation_in(show.drop), step)
     }
 
     pen = fresh(canvas, width, height) else return

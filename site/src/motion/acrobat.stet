@@ -2,7 +2,7 @@
 import ../rules/drop { Drop }
 import ../rules/theater { centimeters }
 import ../rules/vector { Vector }
-import ./puppet { Puppet, pose_in, short_steps }
+import ./puppet { Puppet, pose_in, rotation_in, short_steps }
 import ./streamer { Streamer }
 
 pub type Acrobat {
@@ -30,7 +30,6 @@ fn Acrobat.step(edit self, drop: Drop, seconds: F64) {
   shift = (drop.place() - @place) * (haste * seconds)
   @place += shift
   @puppet.take_pose(pose_in(drop), shift.x / seconds + 50.0 * (@clock * 1.6).sin(), seconds)
-  rotation = if drop.phase == :fallen { 0.0 } else { drop.rotation() - drop.angle * 0.45 }
-  @puppet.turn_to(rotation, seconds)
+  @puppet.turn_to(rotation_in(drop, lean: -drop.angle * 0.45), seconds)
   @tail.follow(@waist(), centimeters(drop.ribbon.tail), @clock, seconds)
 }

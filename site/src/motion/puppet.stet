@@ -40,6 +40,11 @@ pub fn pose_in(drop: Drop) -> Pose {
   }
 }
 
+// How far she's turned from upright. A crash ends her turn, and she sits up.
+pub fn rotation_in(drop: Drop, lean: F64 = 0.0) -> F64 {
+  if drop.phase == :fallen { 0.0 } else { drop.rotation() + lean }
+}
+
 // Springs need short steps, however slow the screen is.
 pub fn short_steps(seconds: F64) -> List<F64> {
   count = (seconds * 120.0).ceil().to_int_clamped(0, 60)
