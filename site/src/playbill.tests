@@ -1,4 +1,4 @@
-import test_tabs { css, open_blank_tab, role, wait }
+import test_tabs { BrowserTab, css, open_blank_tab, role, wait }
 import ./audience { has_a_rose_at, listed, perform, take_a_seat, wind }
 import ./rules/encore
 
@@ -38,6 +38,32 @@ test "following the prompter wins an act, and Next act moves on" {
   tab.click("Next act")
   expect tab.is_visible(role(:tab, "Act 4, 3 stars")) and tab.is_visible("Hold Your Breath")
   expect listed(tab) == "" and listed(tab, selector: ".prompt") == ""
+}
+
+// Does just what the prompter says, and nothing that he doesn't.
+fn obey_the_prompter(tab: BrowserTab) {
+  tab.click(css("summary"))
+  for order in listed(tab, selector: ".prompt").split_text(". ") {
+    if order == "Unwind all" {
+      tab.click(order)
+    } else if order.strip_prefix("Wind ") is some(wraps) {
+      for wrap in wraps.split_text(", ") {
+        button = role(:button, wrap[..1].upper_ascii() + wrap[1..])
+        if tab.is_enabled(button) { tab.click(button) }
+      }
+    } else {
+      (degrees, side) = (order.strip_prefix("Then pull her ") else panic("{order}")).cut_text("° ")
+      tab.type("Pull", if side == "left." { "-{degrees}" } else { degrees })
+    }
+  }
+}
+
+test "a newcomer who does just what the prompter says wins the first act" {
+  tab = take_a_seat()
+  obey_the_prompter(tab)
+  tab.click("Let go")
+  wait(8s)
+  expect listed(tab, selector: ".review h2") == "Bravissima!"
 }
 
 test "leaving an act in mid-fall earns nothing, and each act keeps its own winding" {
