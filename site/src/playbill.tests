@@ -66,6 +66,22 @@ test "a newcomer who does just what the prompter says wins the first act" {
   expect listed(tab, selector: ".review h2") == "Bravissima!"
 }
 
+// The rules' tests show that each answer wins three stars.
+test "in every act, whatever she has on, the prompter's words lead to the act's answer" {
+  set_time_limit(3m)
+  tab = take_a_seat()
+  for number in 0..=8 {
+    tab.click(
+      role(:tab, if number < 8 { "Act {number + 1}, 0 stars" } else { "Encore 1, 0 stars" })
+    )
+    for key in ["h", "k", "."] { tab.press(key) }
+    obey_the_prompter(tab)
+    answer = encore.act_numbered(number).answer
+    expect listed(tab) == answer.moves.map(wrap => wrap.title).join(" ")
+    expect tab.value("Pull") == "{answer.pull}"
+  }
+}
+
 test "leaving an act in mid-fall earns nothing, and each act keeps its own winding" {
   tab = take_a_seat()
   wind(tab, "Arms Waist Arms Arms Arms Waist")
