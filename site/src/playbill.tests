@@ -32,7 +32,7 @@ test "following the prompter wins an act, and Next act moves on" {
   tab.click(role(:tab, "Act 4, 0 stars"))
   tab.click(css("summary"))
   expect tab.is_visible(
-    "Wind knees, arms, waist, knees, hitch, knees, waist, waist, knees. Then pull her 55° left."
+    "Unwind all. Wind knees, arms, waist, knees, hitch, knees, waist, waist, knees. Then pull her 55° left."
   )
   perform(tab, "Knees Arms Waist Knees Hitch Knees Waist Waist Knees", -55)
   tab.click("Next act")

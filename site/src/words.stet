@@ -79,5 +79,5 @@ pub fn summary(verdict: Verdict, rose_count: Size) -> Text {
 
 pub fn prompt(answer: Routine) -> Text {
   wraps = answer.moves.reversed().map(wrap => wrap.title.lower_ascii())
-  "Wind {wraps.join(", ")}. Then pull her {pull(answer.pull)}."
+  "Unwind all. Wind {wraps.join(", ")}. Then pull her {pull(answer.pull)}."
 }
