@@ -168,3 +168,14 @@ test "a winding and its pull outlast a reload" {
   tab.reload()
   expect listed(tab) == "Waist Hitch Knees" and tab.is_visible("35° right")
 }
+
+test "the page deals the first encore as it's recorded" {
+  tab = take_a_seat()
+  tab.click(role(:tab, "Encore 1, 0 stars"))
+  tab.click(css("summary"))
+  wait(1s)
+  expect tab.texts(css(".goal"))[1] == "Do it with The Boomerang: cartwheel, reversal, cartwheel."
+  expect has_a_rose_at(tab, 456.0, 389.0) and has_a_rose_at(tab, 230.0, 684.0)
+  expect listed(tab, selector: ".prompt")
+    == "Unwind all. Wind waist, knees, arms, hitch, arms, arms, knees. Then pull her 50° right."
+}
