@@ -74,10 +74,16 @@ test "if nothing can be saved, the page says so and each act still keeps its win
   expect tab.is_visible("Your changes couldn't be saved on this device.")
 }
 
-fn saved_act(perch: Int = 2200, wraps: Str = "knot", pull: Int = 10, drops: Int = 1) -> Text {
+fn saved_act(
+  perch: Int = 2200,
+  wraps: Str = "knot",
+  pull: Int = 10,
+  drops: Int = 1,
+  next_id: Int = 9,
+) -> Text {
   names = wraps.words().list()
   cues = List.filled_by(names.size, i => "\{\"id\":{i},\"wrap\":\"{names[i]}\"}").join(",")
-  fields = "\"perch\":{perch},\"pull\":{pull},\"drops_made\":{drops},\"next_id\":9"
+  fields = "\"perch\":{perch},\"pull\":{pull},\"drops_made\":{drops},\"next_id\":{next_id}"
   "\{\"pages\":[[0,\{{fields},\"cues\":[{cues}]}]]}"
 }
 
@@ -112,4 +118,17 @@ test "a drop that a drag has interrupted doesn't go on if another tab has rewoun
   expect first.is_visible("45° left")
   first.press("escape")
   expect first.is_visible("Let go") and listed(first) == "Knees Arms Arms Waist"
+}
+
+test "an act that's saved with a counter at its largest can still be wound and dropped" {
+  tab = open_blank_tab()
+  text = each(saved_act(drops: 4_294_967_295), saved_act(next_id: Int.max_value()))
+  tab.store(:local, "promptbook", text)
+  tab.visit("/")
+  tab.set_frame_rate(5)
+  tab.click("Knees")
+  expect listed(tab) == "Knees Slipknot"
+  tab.click("Let go")
+  wait(6s)
+  expect tab.is_visible("She caught no roses, and stopped 4.65 m up, which is too high.")
 }
