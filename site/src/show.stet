@@ -100,7 +100,7 @@ pub fn hoist() { @performance = none }
 pub fn let_go() {
   if not @is_waiting { return }
   pull_to(@rehearsal.pull)
-  rearrange(it => it.drops_made += 1)
+  rearrange(it => it.count_drop())
   @performance = @waiting
 }
 

@@ -79,10 +79,12 @@ fn saved_act(
   wraps: Str = "knot",
   pull: Int = 10,
   drops: Int = 1,
+  first_id: Int = 0,
   next_id: Int = 9,
 ) -> Text {
   names = wraps.words().list()
-  cues = List.filled_by(names.size, i => "\{\"id\":{i},\"wrap\":\"{names[i]}\"}").join(",")
+  cues =
+    List.filled_by(names.size, i => "\{\"id\":{first_id + i},\"wrap\":\"{names[i]}\"}").join(",")
   fields = "\"perch\":{perch},\"pull\":{pull},\"drops_made\":{drops},\"next_id\":{next_id}"
   "\{\"pages\":[[0,\{{fields},\"cues\":[{cues}]}]]}"
 }
@@ -131,4 +133,30 @@ test "an act that's saved with a counter at its largest can still be wound and d
   tab.click("Let go")
   wait(6s)
   expect tab.is_visible("She caught no roses, and stopped 4.65 m up, which is too high.")
+}
+
+test "with any saved number at an end of its range, every change can be made and is kept" {
+  set_time_limit(3m)
+  (least, most) = (Int.min_value(), Int.max_value())
+  tab = open_blank_tab()
+  tab.set_frame_rate(5)
+  for text in [
+    saved_act(pull: -70, drops: 4_294_967_294),
+    saved_act(pull: 70, drops: 4_294_967_295),
+    saved_act(first_id: most - 2, next_id: most - 1),
+    saved_act(first_id: most - 1, next_id: most),
+    saved_act(first_id: least, next_id: least + 1),
+    saved_act(first_id: least, next_id: most),
+  ] {
+    tab.store(:local, "promptbook", text)
+    tab.visit("/")
+    for change in [Change.go, :wind_arms, :tie_a_hitch, :move_down, :pull, :go] {
+      make(tab, change)
+    }
+
+    expect listed(tab) == "Arms Hitch Slipknot" and tab.is_visible("Hoist her up")
+    tab.reload()
+    make(tab, :unwind)
+    expect listed(tab) == "Hitch Slipknot"
+  }
 }

@@ -17,7 +17,7 @@ pub type Rehearsal {
   // These are in the order that they go on.
   pub readonly cues: List<Cue> = [],
   pub pull: Pull = 0,
-  pub drops_made: u32 = 0,
+  pub readonly drops_made: u32 = 0,
   next_id: Int = 0,
 }
   // The list never asks for more ribbon than there is.
@@ -29,6 +29,7 @@ pub type Rehearsal {
   }
   claim every cue in @cues { cue.id < @next_id }
 
+// Any value that keeps those claims may have been saved, so no method may panic on one.
 pub Rehearsal is Json
 
 spec fn all_but(id: Int, cues: [Cue]) -> [Cue] { cues.filter(cue => cue.id != id) }
@@ -40,6 +41,7 @@ pub fn Rehearsal.new(perch: Perch) -> Rehearsal {
 }
 
 pub fn Rehearsal.ribbon(self) -> Ribbon {
+  claim never panics
   claim result.went_on == @cues.map(cue => cue.wrap)
   claim result.perch == @perch and result.above == @perch and result.came_off.is_empty()
 
@@ -65,15 +67,33 @@ pub proof fn goes_as_rehearsed(rehearsal: Rehearsal, roses: [Vector], request: S
 }
 
 // How much of her path the chalk line shows. It's two seconds at first, and each drop adds to it.
-pub fn Rehearsal.known_ticks(self) -> Int { 240 + 150 * Int(@drops_made) }
+pub fn Rehearsal.known_ticks(self) -> Int {
+  claim never panics
+
+  240 + 150 * Int(@drops_made)
+}
+
+pub fn Rehearsal.count_drop(edit self) {
+  claim never panics
+
+  // The chalk line never gets shorter, and grows for as long as there's any path left to show.
+  claim @known_ticks() >= old @known_ticks()
+  claim if old @known_ticks() <= 101 * ribbon_length { @known_ticks() == old @known_ticks() + 150 }
+  claim identical(self, Rehearsal { ..old self, drops_made: @drops_made })
+
+  @drops_made += 1
+}
 
 pub fn Rehearsal.has_room_for(self, wrap: Wrap) -> Bool {
+  claim never panics
   claim result == (wrap.length <= @ribbon().tail)
 
   @perch + @cues.sum(cue => cue.wrap.length) + wrap.length <= ribbon_length
 }
 
 pub fn Rehearsal.wind(edit self, wrap: Wrap) {
+  claim never panics
+
   // If there's ribbon for it, the new wrap goes on outside all the others, which stay as they were.
   claim if old @has_room_for(wrap) {
     @cues == old @cues + [Cue { id: old @next_id, wrap }]
@@ -89,6 +109,8 @@ pub fn Rehearsal.wind(edit self, wrap: Wrap) {
 }
 
 pub fn Rehearsal.remove(edit self, id: Int) {
+  claim never panics
+
   // Just that wrap goes, and the others keep their order.
   claim @cues == all_but(id, old @cues)
   claim identical(self, Rehearsal { ..old self, cues: @cues })
@@ -98,6 +120,7 @@ pub fn Rehearsal.remove(edit self, id: Int) {
 }
 
 pub fn Rehearsal.clear(edit self) {
+  claim never panics
   claim identical(self, Rehearsal { ..old self, cues: [] })
 
   @cues.clear()
@@ -105,6 +128,7 @@ pub fn Rehearsal.clear(edit self) {
 
 // Moves a wrap so that `depth` others come off before it, or all of them if there aren't that many.
 pub fn Rehearsal.move(edit self, id: Int, depth: Size) {
+  claim never panics
   claim is_permutation(@cues, old @cues)
   claim every at, cue in @cues {
     if cue.id == id { @cues.size - 1 - at == min(depth, @cues.size - 1) }
