@@ -81,7 +81,7 @@ pub fn Rehearsal.count_drop(edit self) {
   claim if old @known_ticks() <= 101 * ribbon_length { @known_ticks() == old @known_ticks() + 150 }
   claim identical(self, Rehearsal { ..old self, drops_made: @drops_made })
 
-  @drops_made += 1
+  if @drops_made < u32.max_value() { @drops_made += 1 }
 }
 
 pub fn Rehearsal.has_room_for(self, wrap: Wrap) -> Bool {
@@ -96,16 +96,27 @@ pub fn Rehearsal.wind(edit self, wrap: Wrap) {
 
   // If there's ribbon for it, the new wrap goes on outside all the others, which stay as they were.
   claim if old @has_room_for(wrap) {
-    @cues == old @cues + [Cue { id: old @next_id, wrap }]
+    @cues.map(cue => cue.wrap) == old @cues.map(cue => cue.wrap) + [wrap]
   } else {
     @cues == old @cues
+  }
+
+  // They keep their ids too, unless the ids have run out.
+  claim if old @has_room_for(wrap) and old @next_id < Int.max_value() {
+    @cues == old @cues + [Cue { id: old @next_id, wrap }]
   }
 
   claim identical(self, Rehearsal { ..old self, cues: @cues, next_id: @next_id })
 
   if not @has_room_for(wrap) { return }
+  if @next_id == Int.max_value() { @renumber() }
   @cues.push(Cue { id: @next_id, wrap })
   @next_id += 1
+}
+
+fn Rehearsal.renumber(edit self) {
+  @cues = List.filled_by(@cues.size, id => Cue { id, wrap: @cues[id].wrap })
+  @next_id = @cues.size
 }
 
 pub fn Rehearsal.remove(edit self, id: Int) {
