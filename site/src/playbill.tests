@@ -179,3 +179,31 @@ test "the page deals the first encore as it's recorded" {
   expect listed(tab, selector: ".prompt")
     == "Unwind all. Wind waist, knees, arms, hitch, arms, arms, knees. Then pull her 50° right."
 }
+
+fn encores_on_offer(tab: BrowserTab) -> List<Text> {
+  tab.click("Choose an encore")
+  offered = tab.texts(css("[role=option] .sr-only"))
+  tab.press("escape")
+  offered
+}
+
+fn choose_encore(tab: BrowserTab, name: Str) {
+  tab.click("Choose an encore")
+  tab.click(role(:option, name))
+}
+
+test "a won encore can be opened again, as it was wound, and played for more stars" {
+  set_time_limit(2m)
+  tab = take_a_seat()
+  tab.click(role(:tab, "Encore 1, 0 stars"))
+  perform(tab, "Arms Knees Hitch Arms Arms Knees", 50)
+  expect tab.is_visible(role(:img, "1 of 3 stars")) and tab.is_visible("Voilà!")
+  tab.click("Next act")
+  tab.reload()
+  expect encores_on_offer(tab) == ["Encore 1, 1 star", "Encore 2, 0 stars"]
+  choose_encore(tab, "Encore 1, 1 star")
+  expect listed(tab) == "Knees Arms Arms Hitch Knees Arms" and tab.is_visible("50° right")
+  perform(tab, "Waist Knees Arms Hitch Arms Arms Knees", 50)
+  expect tab.is_visible(role(:tab, "Encore 1, 3 stars"))
+  expect encores_on_offer(tab) == ["Encore 1, 3 stars", "Encore 2, 0 stars"]
+}
