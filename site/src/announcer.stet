@@ -34,7 +34,7 @@ pub view Review(verdict: Verdict) {
         "Try again"
       </button>
       if verdict.is_a_success() {
-        <button class="primary" on.click={show.open_act(show.act_number + 1)}>"Next act"</button>
+        <button class="primary" on.click={show.open_next_act()}>"Next act"</button>
       }
     </div>
   </section>

@@ -15,7 +15,7 @@ pub view Playbill() {
   live encore = if show.act_number >= program.size {
     show.act_number
   } else {
-    show.progress.first_unwon(from: program.size)
+    show.progress.encores_on_offer()[0]
   }
 
   <div class="playbill">

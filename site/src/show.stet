@@ -60,6 +60,8 @@ pub fn open_act(number: Size) {
   @act_number = number
 }
 
+pub fn open_next_act() { open_act(@progress.act_after(@act_number)) }
+
 // Any change brings her back up first, so nothing is ever wound in mid-air.
 fn rearrange(change: fn(edit Rehearsal)) {
   hoist()

@@ -1,5 +1,6 @@
 // The stars that the player has earned, which are saved in the browser.
 import json { Json }
+import ./acts { program }
 import ./verdict { Stars }
 
 // The key is an act's number, counting from 0.
@@ -30,6 +31,31 @@ pub fn Progress.first_unwon(self, from: Size = 0) -> Size {
   var act = from
   while @stars_for(act) > 0 { act += 1 }
   act
+}
+
+// The acts of the program are always on offer. An encore is once it's won, or is the next to win.
+spec fn is_on_offer(progress: Progress, act: Int) -> Bool {
+  progress.stars_for(act) > 0 or every earlier in 8..act { progress.stars_for(earlier) > 0 }
+}
+
+pub fn Progress.encores_on_offer(self) -> List<Size> {
+  claim every act: Size { result.has(act) == (act >= 8 and is_on_offer(self, act)) }
+  claim every i in 1..result.size { result[i - 1] <= result[i] }
+
+  // No star is ever out of the player's reach.
+  claim every act: Size {
+    if @stars_for(act) > 0 { act < program.size or result.has(act) }
+  }
+
+  [@first_unwon(from: program.size)]
+}
+
+// Where "Next act" leads.
+pub fn Progress.act_after(self, act: Size) -> Size {
+  claim is_on_offer(self, result)
+  claim if act < Size.largest() and is_on_offer(self, act + 1) { result == act + 1 }
+
+  act + 1
 }
 
 test "the first act that's still to be won is found, past any that were" {
