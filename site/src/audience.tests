@@ -1,5 +1,5 @@
 // What the page's tests share.
-import test_tabs { BrowserTab, TestColor, becomes_true, css, open_tab, role }
+import test_tabs { BoundingBox, BrowserTab, TestColor, becomes_true, css, open_tab, role }
 
 pub fn stage() -> Text { role(:img, "The stage") }
 
@@ -26,6 +26,21 @@ pub fn perform(tab: BrowserTab, wraps: Str, pull: Int) {
 
 pub fn listed(tab: BrowserTab, selector: Str = ".cue b") -> Text {
   tab.texts(css(selector)).join(" ")
+}
+
+pub const laptop = BoundingBox { x: 0.0, y: 0.0, width: 1280.0, height: 800.0 }
+pub const phone = BoundingBox { x: 0.0, y: 0.0, width: 390.0, height: 800.0 }
+
+// Boxes are measured in fractions of a pixel, and scrolled in whole ones.
+pub fn is_inside(box: BoundingBox, frame: BoundingBox) -> Bool {
+  box.x > frame.x - 1.0
+    and box.y > frame.y - 1.0
+    and box.x + box.width < frame.x + frame.width + 1.0
+    and box.y + box.height < frame.y + frame.height + 1.0
+}
+
+pub fn are_inside(tab: BrowserTab, target: Str, frame: BoundingBox) -> Bool {
+  tab.bounding_boxes(target).all(box => is_inside(box, frame))
 }
 
 // The rest take a place in the theater's own centimeters.

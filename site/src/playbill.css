@@ -1,4 +1,4 @@
-.playbill { display: grid; gap: 1rem }
+.playbill { display: grid; gap: 0.3rem }
 
 .playbill :global([role="tablist"]) {
   display: grid;
@@ -25,7 +25,22 @@
 
 .playbill :global([role="tab"][aria-selected="true"]) { border-color: var(--gold); background: #3a2466 }
 .playbill :global([role="tab"]:last-child) { grid-column: span 2 }
-.playbill :global([role="tabpanel"]) { margin: 0; padding: 0 }
+.playbill :global([role="tabpanel"]) { margin: 0.7rem 0 0; padding: 0 }
+
+.playbill :global(.encores) {
+  border-color: transparent;
+  background: var(--card);
+
+  small { margin-inline-start: auto; color: var(--muted-foreground) }
+}
+
+.playbill :global([role="menu"]) {
+  min-width: var(--anchor-width);
+  max-height: min(18.25rem, var(--available-height));
+
+  .numeral { min-width: 6em }
+  .won { font-size: 0.875rem }
+}
 
 .numeral { color: var(--cream); font: 600 0.9375rem / 1.2 var(--font-heading) }
 .won { color: var(--gold); font-size: 0.6875rem; line-height: 1; letter-spacing: 1px }

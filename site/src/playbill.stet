@@ -1,4 +1,6 @@
 // The list of acts, and what the chosen one asks for.
+import icons { Icon }
+import widgets/menus
 import widgets/tabs
 import ./paint/pen { color_of }
 import ./rules/acts { program }
@@ -15,7 +17,7 @@ pub view Playbill() {
   live encore = if show.act_number >= program.size {
     show.act_number
   } else {
-    show.progress.encores_on_offer()[0]
+    show.progress.first_unwon(from: program.size)
   }
 
   <div class="playbill">
@@ -28,6 +30,7 @@ pub view Playbill() {
     >
       view label(number) { <ActLabel number={number}/> }
     </tabs.Tabs>
+    <Encores/>
     <tabs.Panel id="acts">
       <div class="act">
         <h2>{show.act.title}</h2>
@@ -39,6 +42,27 @@ pub view Playbill() {
   </div>
 }
 
+// They take up one line until it's opened, however many have been won. A Select would keep the
+// letter keys from the game while it had the focus.
+view Encores() {
+  live on_offer = show.progress.encores_on_offer()
+
+  if @on_offer.size > 1 {
+    <menus.Menu class="encores" aria-label="Choose an encore">
+      view label() {
+        "Choose an encore"
+        <small>"{@on_offer.size - 1} won"</small>
+        <Icon name={icons.chevron_down}/>
+      }
+      for number in @on_offer {
+        <menus.RadioItem checked={number == show.act_number} on.click={show.open_act(number)}>
+          <ActLabel number={number}/>
+        </menus.RadioItem>
+      }
+    </menus.Menu>
+  }
+}
+
 view ActLabel(number: Int) {
   live name = if number < program.size {
     "Act {number + 1}"
@@ -48,7 +72,7 @@ view ActLabel(number: Int) {
 
   live stars = show.progress.stars_for(number)
 
-  <span class="numeral" aria-hidden="true">{numerals.get(number) else "Encore"}</span>
+  <span class="numeral" aria-hidden="true">{numerals.get(number) else @name}</span>
   <span class="won" aria-hidden="true">"{"★".repeat(@stars)}{"·".repeat(3 - @stars)}"</span>
   <span class="sr-only">"{@name}, {@stars.with_noun("star", "stars")}"</span>
 }

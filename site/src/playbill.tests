@@ -1,5 +1,5 @@
 import test_tabs { BrowserTab, css, open_blank_tab, role, wait }
-import ./audience { has_a_rose_at, listed, perform, take_a_seat, wind }
+import ./audience { are_inside, has_a_rose_at, laptop, listed, perform, phone, take_a_seat, wind }
 import ./rules/encore
 
 with test_tabs
@@ -101,7 +101,7 @@ test "saved stars are read back, unless they make no sense" {
   tab.store(:local, "progress", `{"best":[[0,2]]}`)
   tab.visit("/")
   expect tab.is_visible(role(:tab, "Act 1, 2 stars")) and tab.is_visible("The Slow Waltz")
-  for nonsense in [`{"best":[[0,9]]}`, `{"best":{"0":9}}`] {
+  for nonsense in [`{"best":[[0,9]]}`, `{"best":[[0,1],[0,2]]}`, `{"best":{"0":9}}`] {
     tab.store(:local, "progress", nonsense)
     tab.reload()
     expect tab.is_visible(role(:tab, "Act 1, 0 stars")) and tab.is_visible("First Steps")
@@ -180,16 +180,25 @@ test "the page deals the first encore as it's recorded" {
     == "Unwind all. Wind waist, knees, arms, hitch, arms, arms, knees. Then pull her 50° right."
 }
 
+fn with_stars_for(acts: [Int]) -> BrowserTab {
+  tab = open_blank_tab()
+  best = acts.map(act => "[{act},{1 + act.floor_mod(3)}]").join(",")
+  tab.store(:local, "progress", "\{\"best\":[{best}]}")
+  tab.visit("/")
+  tab.set_frame_rate(5)
+  tab
+}
+
 fn encores_on_offer(tab: BrowserTab) -> List<Text> {
   tab.click("Choose an encore")
-  offered = tab.texts(css("[role=option] .sr-only"))
+  offered = tab.texts(css("[role=menuitemradio] .sr-only"))
   tab.press("escape")
   offered
 }
 
 fn choose_encore(tab: BrowserTab, name: Str) {
   tab.click("Choose an encore")
-  tab.click(role(:option, name))
+  tab.click(role(:menuitemradio, name))
 }
 
 test "a won encore can be opened again, as it was wound, and played for more stars" {
@@ -206,4 +215,57 @@ test "a won encore can be opened again, as it was wound, and played for more sta
   perform(tab, "Waist Knees Arms Hitch Arms Arms Knees", 50)
   expect tab.is_visible(role(:tab, "Encore 1, 3 stars"))
   expect encores_on_offer(tab) == ["Encore 1, 3 stars", "Encore 2, 0 stars"]
+}
+
+test "200 won encores are all on offer with the next, and crowd nothing out" {
+  set_time_limit(2m)
+  tab = with_stars_for(List.filled_by(200, i => 8 + i))
+  tab.resize(1280, 800)
+  expect tab.count(role(:tab)) == 9 and tab.count(css(".goals li")) == 3
+  expect are_inside(tab, role(:tab), laptop) and are_inside(tab, css(".goals li"), laptop)
+  offered = encores_on_offer(tab)
+  expect offered.size == 201 and offered.last() == "Encore 201, 0 stars"
+  tab.resize(390, 800)
+  for (number, stars) in [(1, "3 stars"), (100, "3 stars"), (201, "0 stars")] {
+    choose_encore(tab, "Encore {number}, {stars}")
+    expect listed(tab, selector: ".act h2") == "Encore {number}"
+    expect not tab.overflows_horizontally(css("html"))
+  }
+
+  tab.click("Choose an encore")
+  tab.press("end")
+  expect are_inside(tab, role(:menu), phone)
+  expect are_inside(tab, role(:menuitemradio, "Encore 201, 0 stars"), phone)
+}
+
+test "an encore can be chosen from the keyboard, and only then do the letters wind her" {
+  tab = with_stars_for(List.filled_by(200, i => 8 + i))
+  tab.press_in(role(:tab, "Act 1, 0 stars"), "tab")
+  expect tab.is_focused("Choose an encore")
+  for (keys, title) in [
+    ("end up", "Encore 200"),
+    ("home down", "Encore 2"),
+    ("e n c o r e space 1 0 0", "Encore 100"),
+    ("end", "Encore 201"),
+    ("a end", "Encore 201"),
+  ] {
+    for key in "enter {keys} enter".words() { tab.press(key) }
+    expect listed(tab, selector: ".act h2") == title and listed(tab) == ""
+    wait(2s)
+  }
+
+  tab.press("a")
+  expect listed(tab) == "Arms"
+}
+
+test "whatever acts the saved stars are for, each encore that's offered can be played" {
+  set_time_limit(2m)
+  tab = with_stars_for([Int.min_value(), -1, 9, Size.largest(), Int.max_value()])
+  offered = encores_on_offer(tab)
+  expect offered == ["Encore 1, 0 stars", "Encore 2, 1 star", "Encore 72057594037927929, 2 stars"]
+  choose_encore(tab, offered[2])
+  answer = encore.act_numbered(Size.largest()).answer
+  perform(tab, answer.moves.reversed().map(wrap => wrap.title).join(" "), answer.pull)
+  tab.click("Next act")
+  expect listed(tab, selector: ".act h2") == "Encore 1"
 }
