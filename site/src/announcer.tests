@@ -1,5 +1,5 @@
-import test_tabs { css, role, wait }
-import ./audience { listed, perform, take_a_seat, wind }
+import test_tabs { BrowserTab, css, open_blank_tab, role, wait }
+import ./audience { are_inside, listed, perform, take_a_seat, wind }
 
 with test_tabs
 
@@ -73,4 +73,31 @@ test "a pause that a crash cuts short isn't named" {
   expect tab.is_visible("Clonk!")
   expect tab.texts(css(".tricks li")) == ["Quadruple cartwheel", "Somersault", "The Windmill"]
   expect listed(tab, selector: ".cue.off b") == "Arms Arms Arms Arms Knees"
+}
+
+fn the_finale_on_a_phone() -> BrowserTab {
+  tab = open_blank_tab()
+  tab.add_touch_screen()
+  tab.visit("/")
+  tab.resize(390, 800)
+  tab.set_frame_rate(5)
+  tab.click(role(:tab, "Act 8, 0 stars"))
+  tab
+}
+
+fn shows_every_trick(tab: BrowserTab) -> Bool {
+  are_inside(tab, css(".tricks li"), tab.bounding_box(css(".tricks")))
+}
+
+test "on a phone, the finale's review doesn't hide its eighth trick or its showpiece" {
+  set_time_limit(2m)
+  tab = the_finale_on_a_phone()
+  perform(tab, "Arms Waist Waist Arms Slipknot Waist Hitch Slipknot Knees Knees", 65)
+  expect tab.is_visible(role(:img, "3 of 3 stars")) and tab.is_visible("Next act")
+  expect tab.texts(css(".review li")) == [
+    "Double somersault", "Pause", "Reversal", "Back twirl", "Pause", "Back cartwheel",
+    "Double back twirl", "Back cartwheel", "The Second Thought",
+  ]
+
+  expect shows_every_trick(tab) or tab.is_visible(css(".more"))
 }
