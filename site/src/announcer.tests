@@ -1,5 +1,5 @@
-import test_tabs { BrowserTab, css, open_blank_tab, role, wait }
-import ./audience { are_inside, listed, perform, take_a_seat, wind }
+import test_tabs { BrowserTab, becomes_true, css, open_blank_tab, role, wait }
+import ./audience { are_inside, is_inside, listed, perform, stage, take_a_seat, wind }
 
 with test_tabs
 
@@ -100,4 +100,70 @@ test "on a phone, the finale's review doesn't hide its eighth trick or its showp
   ]
 
   expect shows_every_trick(tab) or tab.is_visible(css(".more"))
+}
+
+// Only the list of tricks may scroll, and the card says so just when it does.
+fn expect_nothing_hidden(tab: BrowserTab) {
+  card = tab.bounding_box(css(".review"))
+  expect is_inside(card, tab.bounding_box(stage()))
+  expect are_inside(tab, css(".review > *, .review button, .showpiece"), card)
+  expect tab.is_visible(css(".more")) != shows_every_trick(tab)
+  expect tab.count(css(".tricks .showpiece")) == 0
+  expect tab.bounding_box(css(".tricks")).height >= tab.bounding_boxes(css(".tricks li"))[0].height
+}
+
+test "whatever she does, and on any screen, the review hides nothing without saying so" {
+  set_time_limit(3m)
+  tab = the_finale_on_a_phone()
+  (wraps, pull) = each(
+    ("", 0),
+    ("Arms Waist Waist Arms Slipknot Waist Hitch Slipknot Knees Knees", 65),
+    // These have the most tricks, the most showpieces, and the longest card that's below her.
+    ("Hitch Slipknot ".repeat(12), 0),
+    ("Waist Slipknot Waist Waist Waist Waist Hitch Slipknot Knees Hitch Knees Knees Knees", 40),
+    ("Hitch Slipknot Waist Slipknot Waist Hitch Slipknot Knees", 20),
+  )
+
+  wind(tab, wraps)
+  tab.type("Pull", "{pull}")
+  tab.click("Let go")
+  expect becomes_true(30s, () => tab.is_visible(css(".review")))
+  for (width, height) in [
+    (390, 800), (320, 640), (1280, 800), (844, 390), (820, 1100), (390, 800),
+  ] {
+    tab.resize(width, height)
+    wait(1s)
+    expect_nothing_hidden(tab)
+  }
+}
+
+test "each of 18 tricks can be reached on a phone, by touch and by keyboard" {
+  set_time_limit(2m)
+  tab = the_finale_on_a_phone()
+  perform(tab, "Hitch Waist ".repeat(9), 0)
+  wait(1s)
+  names = tab.texts(css(".tricks li"))
+  expect names.size == 18 and names[..3] == ["Twirl", "Reversal", "Back twirl"]
+  expect names[16..] == ["Twirl", "Reversal"] and tab.is_visible("Scroll to see all 18 tricks")
+  is_by_touch = each(true, false)
+  if not is_by_touch { tab.press_in("Try again", "shift+tab") }
+  var seen = Set<Int>()
+  for _ in 0..6 {
+    frame = tab.bounding_box(css(".tricks"))
+    for i, box in tab.bounding_boxes(css(".tricks li")) {
+      if is_inside(box, frame) { seen.add(i) }
+    }
+
+    if is_by_touch {
+      tab.finger_down(css(".tricks"), 150.0, 50.0)
+      tab.finger_move(css(".tricks"), 150.0, 10.0)
+      tab.finger_up()
+    } else {
+      tab.press("down")
+    }
+
+    wait(1s)
+  }
+
+  expect seen.size == 18
 }
