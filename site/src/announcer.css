@@ -22,10 +22,12 @@
 .review {
   position: absolute;
   inset: 8% 0 auto;
-  display: grid;
-  justify-items: center;
+  display: flex;
+  flex-direction: column;
+  align-items: center;
   gap: 0.5rem;
   width: min(30rem, 92%);
+  max-height: 90%;
   margin-inline: auto;
   padding: 1.1rem 1.25rem 1.25rem;
   border-radius: 4px;
@@ -52,15 +54,13 @@
 
 .summary { font-size: 0.9375rem; line-height: 1.35 }
 
-.tricks {
+.tricks, .showpieces {
   display: flex;
   flex-wrap: wrap;
   justify-content: center;
   gap: 0.25rem;
-  max-height: 5rem;
   margin: 0;
   padding: 0;
-  overflow-y: auto;
   list-style: none;
 
   li {
@@ -74,6 +74,18 @@
   .showpiece { background: #3a2466; color: #ffdf8e }
 }
 
+.tricks { max-height: 5rem; overflow-y: auto }
+
+.more {
+  display: flex;
+  align-items: center;
+  gap: 0.25rem;
+  color: #b3122a;
+  font-size: 0.8125rem;
+  font-weight: 600;
+  line-height: 1;
+}
+
 .buttons {
   display: flex;
   gap: 0.5rem;
@@ -84,8 +96,10 @@
 
 @container (width < 32rem) {
   .review {
-    top: 4%;
-    gap: 0.35rem;
+    top: 2%;
+    gap: 0.3rem;
+    width: 96%;
+    max-height: 96%;
     padding: 0.75rem;
 
     h2 { font-size: 1.25rem }
@@ -94,8 +108,7 @@
   .announcer { padding: 0 }
   .call { font-size: 1em }
   .stars { font-size: 1.25rem }
-  .summary, .tricks li { font-size: 0.8125rem }
-  .tricks { max-height: 2.75rem }
+  .summary, .tricks li, .showpieces li { font-size: 0.8125rem }
   .buttons { margin: 0 }
 }
 

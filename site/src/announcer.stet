@@ -1,4 +1,6 @@
 // What the announcer says during a drop, and the card that sums it up.
+import browser
+import icons { Icon }
 import ./rules/tricks
 import ./rules/verdict { Stars, Verdict }
 import ./show
@@ -13,7 +15,7 @@ pub view Announcer() {
 }
 
 pub view Review(verdict: Verdict) {
-  live names = tricks.completed(show.drop.ribbon).map(trick => trick.title())
+  live pieces = tricks.showpieces(show.drop.ribbon)
 
   // The card keeps out of her way.
   <section class="review" class.low={show.drop.place().y < 590.0} aria-label="Review">
@@ -22,13 +24,12 @@ pub view Review(verdict: Verdict) {
       if verdict.is_a_success() { <StarRow stars={verdict.stars()}/> }
     </header>
     <p class="summary" role="alert">{words.summary(verdict, show.act.roses.size)}</p>
-    <ul class="tricks" aria-label="Tricks completed">
-      for i, name in @names key i { <li>{name}</li> }
-      for piece in tricks.showpieces(show.drop.ribbon) key piece {
-        <li class="showpiece">{piece.title}</li>
-      }
-      if @names.is_empty() { <li>"No tricks at all"</li> }
-    </ul>
+    <Tricks/>
+    if not @pieces.is_empty() {
+      <ul class="showpieces" aria-label="Showpieces completed">
+        for piece in @pieces key piece { <li class="showpiece">{piece.title}</li> }
+      </ul>
+    }
     <div class="buttons">
       <button class.primary={not verdict.is_a_success()} on.click={show.hoist()}>
         "Try again"
@@ -38,6 +39,29 @@ pub view Review(verdict: Verdict) {
       }
     </div>
   </section>
+}
+
+// This is the only part of the card that scrolls, and a phone draws no scroll bar to show it.
+view Tricks() {
+  live names = tricks.completed(show.drop.ribbon).map(trick => trick.title())
+  var has_more = false
+
+  fn keep_measuring(list: Element) {
+    ResizeObserver(_ => @has_more = list.scroll_height > list.client_height).observe(list)
+  }
+
+  <ul
+    class="tricks"
+    aria-label="Tricks completed"
+    tabindex={if @has_more { 0 } else { -1 }}
+    on.mount={keep_measuring(element)}
+  >
+    for i, name in @names key i { <li>{name}</li> }
+    if @names.is_empty() { <li>"No tricks at all"</li> }
+  </ul>
+  if @has_more {
+    <p class="more"><Icon name={icons.chevrons_down}/>"Scroll to see all {@names.size} tricks"</p>
+  }
 }
 
 view StarRow(stars: Stars) {

@@ -27,7 +27,7 @@ test "a perfect drop gets three stars" {
   perform(tab, "Arms Waist Arms Arms Arms Waist", -50)
   expect tab.is_visible("Bravissima!") and tab.is_visible(role(:img, "3 of 3 stars"))
   expect tab.is_visible("She caught both roses, and stopped 5 cm above the stage.")
-  expect tab.texts(css(".tricks li"))
+  expect tab.texts(css(".review li"))
     == ["Twirl", "Triple cartwheel", "Twirl", "Cartwheel", "The Windmill"]
 }
 
@@ -35,7 +35,7 @@ test "the turn that a crash cuts short isn't named" {
   tab = take_a_seat()
   perform(tab, "Arms Arms Arms Arms Arms Arms", 0)
   expect tab.is_visible("She caught no roses, and hit the stage.")
-  expect tab.texts(css(".tricks li")) == ["Quadruple cartwheel", "The Windmill"]
+  expect tab.texts(css(".review li")) == ["Quadruple cartwheel", "The Windmill"]
   expect tab.count(css(".review .stars")) == 0
 }
 
@@ -52,7 +52,7 @@ test "stopping short is no success, and she can try again as she was" {
 test "with nothing wound there's nothing to name" {
   tab = take_a_seat()
   perform(tab, "", 30)
-  expect tab.texts(css(".tricks li")) == ["No tricks at all"]
+  expect tab.texts(css(".review li")) == ["No tricks at all"]
 }
 
 test "a screen that stalls slows her down, and she misses nothing" {
@@ -71,7 +71,7 @@ test "a pause that a crash cuts short isn't named" {
   tab = take_a_seat()
   perform(tab, "Slipknot Knees Arms Arms Arms Arms", 20)
   expect tab.is_visible("Clonk!")
-  expect tab.texts(css(".tricks li")) == ["Quadruple cartwheel", "Somersault", "The Windmill"]
+  expect tab.texts(css(".review li")) == ["Quadruple cartwheel", "Somersault", "The Windmill"]
   expect listed(tab, selector: ".cue.off b") == "Arms Arms Arms Arms Knees"
 }
 

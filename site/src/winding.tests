@@ -82,5 +82,5 @@ test "a wrap that's dragged to the bottom of the list comes off last" {
   expect listed(tab) == "Knees Arms Waist"
   tab.click("Let go")
   expect becomes_true(10s, () => tab.count(css(".review")) == 1)
-  expect tab.texts(css(".tricks li")) == ["Somersault", "Cartwheel", "Twirl"]
+  expect tab.texts(css(".review li")) == ["Somersault", "Cartwheel", "Twirl"]
 }
