@@ -7,7 +7,7 @@ import ./show
 import ./words
 
 pub view Announcer() {
-  live line = words.announcement(show.drop)
+  live line = words.announcement(show.drop, show.act.request)
 
   <p class="announcer" role="status">
     <span key={@line} class.call={not show.is_waiting}>{@line}</span>

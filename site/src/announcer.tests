@@ -43,10 +43,35 @@ test "stopping short is no success, and she can try again as she was" {
   tab = take_a_seat()
   perform(tab, "Arms Arms Waist", -50)
   expect tab.is_visible("She caught 1 of 2 roses, and stopped 2.85 m up, which is too high.")
-  expect tab.is_visible("Not quite") and tab.is_visible("Voilà!") and not tab.is_visible("Next act")
+  expect tab.is_visible("Not quite") and not tab.is_visible("Next act")
+  expect listed(tab, selector: ".announcer") == "Once more, from the top!"
   tab.click("Try again")
   expect tab.count(css(".review")) == 0
   expect listed(tab) == "Waist Arms Arms" and tab.is_visible("50° left")
+}
+
+fn commentary(tab: BrowserTab) -> List<Text> { tab.texts(css(".announcer, .forecast")) }
+
+test "the announcer and the forecast both tell how the drop that's shown has ended" {
+  set_time_limit(2m)
+  tab = take_a_seat()
+  tab.type("Pull", "-50")
+  tab.click("Let go")
+  wait(1s)
+  expect commentary(tab)[1] == "She'll stop 2.85 m up. Wind more."
+  wait(5s)
+  expect commentary(tab) == ["Once more, from the top!", "She stopped 2.85 m up. Wind more."]
+  tab.click("Try again")
+  expect commentary(tab) == ["Silence, please…", "She'll stop 2.85 m up. Wind more."]
+  for wrap in ["Arms", "Arms", "Waist"] { tab.click(role(:button, wrap)) }
+  tab.click("Let go")
+  wait(8s)
+  expect tab.is_visible(role(:img, "3 of 3 stars"))
+  expect commentary(tab) == ["Voilà!", "She stopped 5 cm above the stage."]
+  perform(tab, "Arms Waist Arms Arms Arms Waist", 0)
+  expect commentary(tab) == ["Once more, from the top!", "She stopped 5 cm above the stage."]
+  perform(tab, "Arms Arms Arms Arms Arms", 0)
+  expect commentary(tab) == ["Is there a carpenter in the house?", "Too much! She hit the stage."]
 }
 
 test "with nothing wound there's nothing to name" {

@@ -104,7 +104,7 @@ view Gauge() {
       class.bad={show.landing == :on_the_stage}
       aria-live="polite"
     >
-      {words.forecast(show.landing)}
+      {words.forecast(show.landing, show.drop.is_over())}
     </p>
   </div>
 }

@@ -1,8 +1,8 @@
 // How the page puts things into words.
 import ./rules/acts { Routine }
 import ./rules/drop { Drop, Pull }
-import ./rules/tricks
-import ./rules/verdict { Landing, Verdict }
+import ./rules/tricks { Showpiece }
+import ./rules/verdict { Landing, Verdict, judge }
 
 pub fn distance(millimeters: Int) -> Text {
   cm = (millimeters + 5) / 10
@@ -17,15 +17,16 @@ pub fn pull(degrees: Pull) -> Text {
   "{degrees.abs()}° {if degrees < 0 { "left" } else { "right" }}"
 }
 
-pub fn forecast(landing: Landing) -> Text {
+pub fn forecast(landing: Landing, is_over: Bool) -> Text {
+  (stop, hit) = if is_over { ("She stopped", "She hit") } else { ("She'll stop", "She'll hit") }
   match landing {
-    :too_high(gap) => "She'll stop {distance(gap)} up. Wind more."
-    :just_above(gap) => "She'll stop {distance(gap)} above the stage."
-    :on_the_stage => "Too much! She'll hit the stage."
+    :too_high(gap) => "{stop} {distance(gap)} up. Wind more."
+    :just_above(gap) => "{stop} {distance(gap)} above the stage."
+    :on_the_stage => "Too much! {hit} the stage."
   }
 }
 
-pub fn announcement(drop: Drop) -> Text {
+pub fn announcement(drop: Drop, request: Showpiece) -> Text {
   // While she's in the air he calls what has come off, and at no other time does he name a trick.
   spec is_in_the_air = drop.ticks > 0 and drop.phase is :unrolling | :paused(_) | :settling(_)
   claim if is_in_the_air and not drop.ribbon.came_off.is_empty() {
@@ -37,12 +38,22 @@ pub fn announcement(drop: Drop) -> Text {
       "Silence, please…",
       "And she's away!",
       "Voilà!",
+      "Once more, from the top!",
       "Is there a carpenter in the house?",
     ].has(result)
   }
 
+  // He cheers just when she has earned a star, so he never disagrees with the review.
+  spec is_a_win = judge(drop, request) is some(verdict) and verdict.stars() > 0
+  claim (result == "Voilà!") == is_a_win
+  claim if drop.phase == :at_rest and not is_a_win { result == "Once more, from the top!" }
+  claim if drop.phase == :fallen { result == "Is there a carpenter in the house?" }
+
   if drop.phase == :fallen { return "Is there a carpenter in the house?" }
-  if drop.phase == :at_rest { return "Voilà!" }
+  if judge(drop, request) is some(verdict) {
+    return if verdict.is_a_success() { "Voilà!" } else { "Once more, from the top!" }
+  }
+
   if drop.ticks > 0 {
     return tricks.latest_call(drop.ribbon) else "And she's away!"
   }
