@@ -84,3 +84,19 @@ test "a wrap that's dragged to the bottom of the list comes off last" {
   expect becomes_true(10s, () => tab.count(css(".review")) == 1)
   expect tab.texts(css(".review li")) == ["Somersault", "Cartwheel", "Twirl"]
 }
+
+test "Unwind all can be undone, even after a double click and a drop" {
+  tab = take_a_seat()
+  expect not tab.is_visible("Undo")
+  tab.double_click("Unwind all")
+  expect listed(tab) == ""
+  tab.type("Pull", "-30")
+  tab.click("Let go")
+  tab.click("Undo")
+  expect tab.is_visible("Let go") and not tab.is_visible("Undo")
+  for _ in 0..2 {
+    expect listed(tab) == "Arms Arms Waist" and tab.is_visible("30° left")
+    expect tab.is_visible("2.80 m wound + 7.20 m free = 10 m")
+    tab.reload()
+  }
+}
