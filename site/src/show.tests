@@ -160,3 +160,81 @@ test "with any saved number at an end of its range, every change can be made and
     expect listed(tab) == "Hitch Slipknot"
   }
 }
+
+type Event = wind | undo | unwind | unwind_all | pull | go | visit_act_two | reload
+
+// Two tabs that have Act I open, and what Undo would bring back in each. Wraps are from the top.
+data Model { wraps: List<Text>, undoes: List<List<Text>?> = [none, none] }
+
+fn Model.rewind(edit self, wraps: [Text]) {
+  if wraps != @wraps { self = Model { wraps } }
+}
+
+fn happen(tab: BrowserTab, who: Size, event: Event, edit model: Model) {
+  before = copy model.wraps
+  match event {
+    :wind => {
+      tab.press(["h", "s"][who])
+      model.rewind([["Hitch", "Slipknot"][who]] + before)
+    }
+    :unwind => {
+      tab.press("u")
+      model.rewind(before[min(1, before.size)..])
+    }
+    :unwind_all => if not before.is_empty() {
+      tab.click("Unwind all")
+      model.rewind([])
+      model.undoes[who] = before
+    }
+    :undo => if copy model.undoes[who] is some(wraps) {
+      tab.click("Undo")
+      model.rewind(wraps)
+    }
+    :pull => tab.press(".")
+    :go => tab.press("g")
+    :visit_act_two => {
+      open(tab, 2)
+      tab.press("h")
+      open(tab, 1)
+      model.undoes[who] = none
+    }
+    :reload => {
+      tab.reload()
+      model.undoes[who] = none
+    }
+  }
+}
+
+test "after any event in either tab, Undo is on offer just if it should be, and loses nothing" {
+  set_time_limit(5m)
+  tabs = [take_a_seat(), take_a_seat()]
+  var model = Model { wraps: ["Arms", "Arms", "Waist"] }
+  who = each(0, 1)
+  for event in Event.all {
+    for (by, step) in [
+      (1, Event.wind),
+      (0, Event.unwind_all),
+      (who, event),
+      (who, Event.unwind),
+      (0, Event.undo),
+    ] {
+      happen(tabs[by], by, step, edit model)
+      wait(200ms)
+      for i, tab in tabs {
+        expect listed(tab) == model.wraps.join(" ")
+        expect tab.is_visible("Undo") == (model.undoes[i] is not none)
+      }
+    }
+  }
+}
+
+test "a tab that hasn't yet heard of a newer winding doesn't overwrite it" {
+  set_time_limit(2m)
+  tab = take_a_seat()
+  tab.click("Unwind all")
+  tab.store(:local, "promptbook", saved_act(wraps: "knees"), is_heard: false)
+  tab.click(each("Undo", "Let go"))
+  expect listed(tab) == "Knees" and not tab.is_visible("Undo")
+  tab.reload()
+  expect listed(tab) == "Knees"
+}

@@ -100,3 +100,18 @@ test "Unwind all can be undone, even after a double click and a drop" {
     tab.reload()
   }
 }
+
+test "Undo never comes under a pointer that's on Unwind all, and the keyboard can reach it" {
+  tab = take_a_seat()
+  (width, height) = each((1280, 800), (390, 800), (320, 640))
+  tab.resize(width, height)
+  before = tab.bounding_box("Unwind all")
+  tab.press_in("Unwind all", "enter")
+  tab.press("enter")
+  undo = tab.bounding_box("Undo")
+  expect listed(tab) == "" and undo.x + undo.width <= before.x
+  tab.press("shift+tab")
+  tab.press("enter")
+  tab.press("enter")
+  expect listed(tab) == "Arms Arms Waist"
+}
