@@ -23,6 +23,10 @@ live promptbook = storage.slot("promptbook", Promptbook {}, on.outside_change: f
 live page =
   @promptbook.value.page_for(@act_number, @act.answer.perch) else opening(@act_number, @act)
 
+// The open act as it was before "Unwind all".
+var before_unwinding: Rehearsal? = none
+pub live can_undo = @before_unwinding is some(before) and @page.can_undo_clear(before)
+
 // Where a drag is holding her. It changes nothing until she's let go, so it can be called off.
 var held_at: Pull? = none
 pub live rehearsal = @page.pulled_to(@held_at else @page.pull)
@@ -57,22 +61,29 @@ fn opening(number: Int, chosen: Act) -> Rehearsal {
 pub fn open_act(number: Size) {
   if number == @act_number { return }
   hoist()
+  @before_unwinding = none
   @act_number = number
 }
 
 pub fn open_next_act() { open_act(@progress.act_after(@act_number)) }
 
-// Any change brings her back up first, so nothing is ever wound in mid-air.
-fn rearrange(change: fn(edit Rehearsal)) {
+// Any change brings her back up first, so nothing is ever wound in mid-air. It's made to the newest
+// that any tab has saved, and returns that as it was.
+fn rearrange(change: pure fn(edit Rehearsal)) -> ignorable Rehearsal {
   hoist()
-  var changed = copy @page
-  change(edit changed)
-  number = @act_number
-  @promptbook.change(it => it.write(number, changed))
+  (number, fresh) = (@act_number, opening(@act_number, @act))
+  @promptbook.change(it => {
+    before = it.page_for(number, fresh.perch) else fresh
+    var changed = copy before
+    change(edit changed)
+    it.write(number, changed)
+    before
+  })
 }
 
-// A change that's made to this act in another tab brings her back up too.
+// A change that's made to this act in another tab brings her back up too, and may end the undo.
 fn follow_other_tab() {
+  if not @can_undo { @before_unwinding = none }
   begun = @performance else return
   if begun.ribbon.went_on != @page.ribbon().went_on or begun.pull != @page.pull { hoist() }
 }
@@ -85,7 +96,16 @@ pub fn wind(wrap: Wrap) {
 
 pub fn remove(id: Int) { rearrange(it => it.remove(id)) }
 pub fn move(id: Int, depth: Size) { rearrange(it => it.move(id, depth)) }
-pub fn unwind_all() { rearrange(it => it.clear()) }
+
+pub fn unwind_all() {
+  before = rearrange(it => it.clear())
+  if not before.cues.is_empty() { @before_unwinding = before }
+}
+
+pub fn undo() {
+  before = @before_unwinding.take() else return
+  rearrange(it => it.undo_clear(before))
+}
 
 fn within_range(degrees: Int) -> Pull { degrees.clamp(-widest_pull, widest_pull) }
 

@@ -161,6 +161,26 @@ test "with any saved number at an end of its range, every change can be made and
   }
 }
 
+test "Undo ends when Knees is wound here or in another tab, or another act is opened" {
+  set_time_limit(2m)
+  (tab, other) = (take_a_seat(), take_a_seat())
+  for winder in [tab, other] {
+    tab.click("Unwind all")
+    expect tab.is_visible("Undo")
+    for key in ["k", "u"] {
+      winder.press(key)
+      wait(200ms)
+      expect not tab.is_visible("Undo")
+    }
+
+    tab.press("a")
+  }
+
+  tab.click("Unwind all")
+  for act in [2, 1] { open(tab, act) }
+  expect not tab.is_visible("Undo")
+}
+
 type Event = wind | undo | unwind | unwind_all | pull | go | visit_act_two | reload
 
 // Two tabs that have Act I open, and what Undo would bring back in each. Wraps are from the top.

@@ -42,7 +42,8 @@ small { color: var(--muted-foreground); font-size: 0.75rem; font-weight: 400 }
   grid-template-rows: auto 1fr;
   min-height: 0;
 
-  header { display: flex; align-items: center; justify-content: space-between }
+  header { display: flex; align-items: center; gap: 0.25rem }
+  h2 { flex: 1 }
 }
 
 .scroller {

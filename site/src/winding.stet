@@ -44,8 +44,13 @@ view Wraps() {
   live off_count = show.drop.ribbon.came_off.size
 
   <div class="wraps">
-    <header>
+    // Undo has a place of its own, so a second press can't land on it. The header takes the focus
+    // when it goes.
+    <header tabindex="-1">
       <h2>"Last on, first off"</h2>
+      if show.can_undo {
+        <button class="small" on.click={show.undo()}>"Undo"</button>
+      }
       <button class="ghost small" disabled={@cues.is_empty()} on.click={show.unwind_all()}>
         "Unwind all"
       </button>

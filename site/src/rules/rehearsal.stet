@@ -137,6 +137,48 @@ pub fn Rehearsal.clear(edit self) {
   @cues.clear()
 }
 
+// Whether `before` was cleared, and nothing has been wound since. Each wrap that goes on takes an
+// id, so this also notices one that has come off again.
+pub fn Rehearsal.can_undo_clear(self, before: Rehearsal) -> Bool {
+  @cues.is_empty() and @next_id == before.next_id and @perch == before.perch
+}
+
+pub fn Rehearsal.undo_clear(edit self, before: Rehearsal) {
+  claim never panics
+  claim @cues == if old @can_undo_clear(before) { before.cues } else { old @cues }
+  claim identical(self, Rehearsal { ..old self, cues: @cues })
+
+  // No wrap that's on her is ever lost by it.
+  claim old @cues.is_empty() or identical(self, old self)
+
+  if @can_undo_clear(before) { @cues = before.cues }
+}
+
+// Undoing gives back just the wraps that she had, whatever pull and drop came in between.
+pub proof fn undo_gives_back_the_winding(before: Rehearsal, pull: Pull) {
+  claim after_undo(before, pull, none).cues == before.cues
+  claim after_undo(before, pull, none).pull == pull
+}
+
+// Once a wrap has gone on, there's nothing to undo, even if it has come off again.
+pub proof fn winding_ends_the_undo(before: Rehearsal, pull: Pull, wrap: Wrap) {
+  require before.perch + wrap.length <= ribbon_length
+  claim after_undo(before, pull, wrap).cues.is_empty()
+}
+
+spec fn after_undo(before: Rehearsal, pull: Pull, wound_meanwhile: Wrap?) -> Rehearsal {
+  var rehearsal = before.pulled_to(pull)
+  rehearsal.clear()
+  rehearsal.count_drop()
+  if wound_meanwhile is some(wrap) {
+    rehearsal.wind(wrap)
+    rehearsal.clear()
+  }
+
+  rehearsal.undo_clear(before)
+  rehearsal
+}
+
 // Moves a wrap so that `depth` others come off before it, or all of them if there aren't that many.
 pub fn Rehearsal.move(edit self, id: Int, depth: Size) {
   claim never panics
