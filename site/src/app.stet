@@ -1,7 +1,7 @@
 import ./help { HelpButton }
 import ./keys
 import ./music_box { SoundButton }
-import ./playbill { Playbill }
+import ./playbill { Placard, Playbill }
 import ./release { Release }
 import ./stage { Stage }
 import ./winding { Winding }
@@ -12,6 +12,7 @@ view Page() {
       <header>
         <h1>"The " <em>"Ribbon"</em> " Drop"</h1>
         <p>"Catch the roses, and stop just above the stage."</p>
+        <Placard/>
       </header>
       <Playbill/>
       <footer><HelpButton/><SoundButton/></footer>

@@ -1,5 +1,7 @@
-import test_tabs { BrowserTab, css, role, wait }
-import ./audience { has_a_rose_at, has_her_waist_at, paint_at, stage, take_a_seat, wind }
+import test_tabs { BrowserTab, css, open_blank_tab, role, wait }
+import ./audience {
+  are_inside, has_a_rose_at, has_her_waist_at, paint_at, phone, stage, take_a_seat, wind,
+}
 
 with test_tabs
 
@@ -45,6 +47,29 @@ test "it fits a phone, a tablet and a small laptop" {
     expect not tab.overflows_horizontally(css("html"))
     expect tab.bounding_box(stage()).width >= 290.0
   }
+}
+
+test "a phone's first screen has the act's title and showpiece, and all that's needed to play it" {
+  set_time_limit(2m)
+  tab = open_blank_tab()
+  if each(true, false) { tab.add_touch_screen() }
+  tab.visit("/")
+  tab.resize(390, 800)
+  tab.set_frame_rate(5)
+  for act in 1..=8 {
+    tab.click(role(:tab, "Act {act}, 0 stars"))
+    tab.scroll_by(stage(), 0.0, -2000.0)
+    wait(200ms)
+    expect tab.count(css(".choice")) == 5
+    for target in [css("h1, .placard, .choice, .forecast"), stage(), "Let go"] {
+      expect are_inside(tab, target, phone)
+    }
+  }
+
+  expect tab.texts(css(".placard div"))
+    == ["The Grand Finale", "The Second Thought: somersault, pause, reversal, twirl"]
+  tab.resize(1280, 800)
+  expect not tab.is_visible(css(".placard"))
 }
 
 test "once the window has been left, no canvas takes the mouse to be still pressed" {

@@ -74,3 +74,16 @@ details {
 
 summary { padding: 0; font-weight: 400 }
 .prompt { margin-top: 0.4rem; color: var(--cream) }
+
+.placard {
+  display: none;
+  margin-top: 0.4rem;
+  font-size: 0.8125rem;
+  line-height: 1.25;
+
+  .title { color: var(--cream); font: 700 1.125rem / 1.2 var(--font-heading) }
+}
+
+@media (width < 42rem) {
+  .placard { display: block }
+}

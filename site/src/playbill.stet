@@ -89,17 +89,30 @@ view Goals() {
       "Catch {words.all_roses(show.act.roses.size)}, and stop within {words.distance(widest_gap)} of the stage."
     </Goal>
     <Goal is_met={@success?.has_request else false}>
-      "Do it with " <b>{show.act.request.title}</b> ": "
-      for i, wrap in show.act.request.moves key i {
-        if i > 0 { ", " }
-        <span style.color={color_of(wrap)}>{move_name(wrap)}</span>
-      }
-      "."
+      "Do it with " <Request/> "."
     </Goal>
     <Goal is_met={@success?.is_by_a_whisker() else false}>
       "Do it by a whisker: {words.distance(whisker)} or less."
     </Goal>
   </ul>
+}
+
+view Request() {
+  <b>{show.act.request.title}</b>
+  ": "
+  for i, wrap in show.act.request.moves key i {
+    if i > 0 { ", " }
+    <span style.color={color_of(wrap)}>{move_name(wrap)}</span>
+  }
+}
+
+// On a phone the playbill is below the first screen, so this much of it is repeated above the
+// stage.
+pub view Placard() {
+  <div class="placard">
+    <div class="title">{show.act.title}</div>
+    <div><Request/></div>
+  </div>
 }
 
 view Goal(is_met: Bool, children: view()) {
