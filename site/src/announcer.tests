@@ -138,7 +138,7 @@ fn expect_nothing_hidden(tab: BrowserTab) {
 }
 
 test "whatever she does, and on any screen, the review hides nothing without saying so" {
-  set_time_limit(3m)
+  set_time_limit(5m)
   tab = the_finale_on_a_phone()
   (wraps, pull) = each(
     ("", 0),

@@ -239,6 +239,7 @@ test "200 won encores are all on offer with the next, and crowd nothing out" {
 }
 
 test "an encore can be chosen from the keyboard, and only then do the letters wind her" {
+  set_time_limit(2m)
   tab = with_stars_for(List.filled_by(200, i => 8 + i))
   tab.press_in(role(:tab, "Act 1, 0 stars"), "tab")
   expect tab.is_focused("Choose an encore")

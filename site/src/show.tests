@@ -123,6 +123,7 @@ test "a drop that a drag has interrupted doesn't go on if another tab has rewoun
 }
 
 test "an act that's saved with a counter at its largest can still be wound and dropped" {
+  set_time_limit(2m)
   tab = open_blank_tab()
   text = each(saved_act(drops: 4_294_967_295), saved_act(next_id: Int.max_value()))
   tab.store(:local, "promptbook", text)

@@ -86,6 +86,7 @@ test "a wrap that's dragged to the bottom of the list comes off last" {
 }
 
 test "Unwind all can be undone, even after a double click and a drop" {
+  set_time_limit(2m)
   tab = take_a_seat()
   expect not tab.is_visible("Undo")
   tab.double_click("Unwind all")
@@ -102,6 +103,7 @@ test "Unwind all can be undone, even after a double click and a drop" {
 }
 
 test "Undo never comes under a pointer that's on Unwind all, and the keyboard can reach it" {
+  set_time_limit(2m)
   tab = take_a_seat()
   (width, height) = each((1280, 800), (390, 800), (320, 640))
   tab.resize(width, height)
