@@ -19,6 +19,7 @@
   animation: pop 0.22s ease-out;
 }
 
+/* The card stays above his words, and to the right of his hat. */
 .review {
   position: absolute;
   inset: 8% 0 auto;
@@ -26,8 +27,8 @@
   flex-direction: column;
   align-items: center;
   gap: 0.5rem;
-  width: min(30rem, 92%);
-  max-height: 90%;
+  width: min(30rem, 78%);
+  max-height: 84%;
   margin-inline: auto;
   padding: 1.1rem 1.25rem 1.25rem;
   border-radius: 4px;
@@ -39,7 +40,7 @@
   text-align: center;
   animation: pop 0.3s ease-out;
 
-  &.low { inset: auto 0 1.5% }
+  &.low { inset: auto 0 8% }
   header { display: flex; align-items: center; gap: 0.75rem }
   h2 { color: #b3122a; font-size: 1.75rem; line-height: 1 }
 }
@@ -95,13 +96,15 @@
 }
 
 @container (width < 32rem) {
+  /* Here it needs the stage's whole width, so it stays above his hat. */
   .review {
-    top: 2%;
+    top: 1%;
     gap: 0.3rem;
     width: 96%;
-    max-height: 96%;
+    max-height: 84.5%;
     padding: 0.75rem;
 
+    &.low { bottom: 14.5% }
     h2 { font-size: 1.25rem }
   }
 
@@ -110,6 +113,11 @@
   .stars { font-size: 1.25rem }
   .summary, .tricks li, .showpieces li { font-size: 0.8125rem }
   .buttons { margin: 0 }
+}
+
+@container (width < 22rem) {
+  .review { gap: 0.2rem; padding: 0.6rem }
+  .tricks li, .showpieces li { padding-inline: 0.35rem; font-size: 0.75rem }
 }
 
 @keyframes pop {

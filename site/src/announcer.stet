@@ -18,7 +18,7 @@ pub view Review(verdict: Verdict) {
   live pieces = tricks.showpieces(show.drop.ribbon)
 
   // The card keeps out of her way.
-  <section class="review" class.low={show.drop.place().y < 590.0} aria-label="Review">
+  <section class="review" class.low={show.drop.place().y < 520.0} aria-label="Review">
     <header>
       <h2>{words.headline(verdict)}</h2>
       if verdict.is_a_success() { <StarRow stars={verdict.stars()}/> }

@@ -1,4 +1,4 @@
-import test_tabs { BrowserTab, becomes_true, css, open_blank_tab, role, wait }
+import test_tabs { BoundingBox, BrowserTab, becomes_true, css, open_blank_tab, role, wait }
 import ./audience { are_inside, is_inside, listed, perform, stage, take_a_seat, wind }
 
 with test_tabs
@@ -127,10 +127,35 @@ test "on a phone, the finale's review doesn't hide its eighth trick or its showp
   expect shows_every_trick(tab) or tab.is_visible(css(".more"))
 }
 
+// His words, and as much of his figure as rises above them.
+fn covers_the_announcer(tab: BrowserTab) -> Bool {
+  (card, frame) = (tab.bounding_box(css(".review")), tab.bounding_box(stage()))
+  scale = frame.width / 1200.0
+  figure = BoundingBox {
+    x: frame.x + 45.0 * scale,
+    y: frame.y + 926.0 * scale,
+    width: 80.0 * scale,
+    height: 150.0 * scale,
+  }
+
+  card.overlaps(figure) or card.overlaps(tab.bounding_box(css(".announcer")))
+}
+
+test "the card doesn't cover the announcer when she stops high" {
+  set_time_limit(2m)
+  tab = take_a_seat()
+  perform(tab, "", 0)
+  for (width, height) in [(1280, 800), (390, 800)] {
+    tab.resize(width, height)
+    wait(1s)
+    expect tab.is_visible("Once more, from the top!") and not covers_the_announcer(tab)
+  }
+}
+
 // Only the list of tricks may scroll, and the card says so just when it does.
 fn expect_nothing_hidden(tab: BrowserTab) {
   card = tab.bounding_box(css(".review"))
-  expect is_inside(card, tab.bounding_box(stage()))
+  expect is_inside(card, tab.bounding_box(stage())) and not covers_the_announcer(tab)
   expect are_inside(tab, css(".review > *, .review button, .showpiece"), card)
   expect tab.is_visible(css(".more")) != shows_every_trick(tab)
   expect tab.count(css(".tricks .showpiece")) == 0
@@ -143,10 +168,11 @@ test "whatever she does, and on any screen, the review hides nothing without say
   (wraps, pull) = each(
     ("", 0),
     ("Arms Waist Waist Arms Slipknot Waist Hitch Slipknot Knees Knees", 65),
-    // These have the most tricks, the most showpieces, and the longest card that's below her.
+    // These have the most tricks, the most showpieces, and the longest cards when she stops high.
     ("Hitch Slipknot ".repeat(12), 0),
     ("Waist Slipknot Waist Waist Waist Waist Hitch Slipknot Knees Hitch Knees Knees Knees", 40),
     ("Hitch Slipknot Waist Slipknot Waist Hitch Slipknot Knees", 20),
+    ("Hitch Slipknot Hitch Waist Slipknot Waist Hitch Slipknot", 20),
   )
 
   wind(tab, wraps)
