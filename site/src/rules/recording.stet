@@ -1,0 +1,76 @@
+// Every moment of one finished drop. A moment is a count of ticks since the release.
+import ./drop { Drop }
+
+pub type Recording { pub readonly moments: List<Drop> }
+  // It runs from the release until she's still or hits the stage, and leaves out no tick.
+  claim @moments.size >= 2
+  claim every i, drop in @moments { drop.ticks == i and drop.is_over() == (i == @moments.size - 1) }
+  claim every i in 1..@moments.size { identical(@moments[i], a_tick_after(@moments[i - 1])) }
+
+spec fn a_tick_after(drop: Drop) -> Drop {
+  var next = drop
+  next.tick()
+  next
+}
+
+spec fn is_a_stop(moments: [Drop], at: Int) -> Bool {
+  at == 0
+    or at == moments.size - 1
+    or moments[at].ribbon.came_off.size > moments[at - 1].ribbon.came_off.size
+}
+
+// A fall has no chance in it, so it's recorded by letting her go again from where she waited.
+pub fn Recording.new(start: Drop) -> Recording {
+  require start.ticks == 0 and not start.is_over()
+  claim identical(result.moments[0], start)
+
+  var drop = start
+  var moments: List<Drop> = [drop]
+  while not drop.is_over() {
+    drop.tick()
+    moments.push(drop)
+  }
+
+  Recording { moments }
+}
+
+pub fn Recording.end(self) -> Size { @moments.size - 1 }
+
+// The stops are the release, each moment at which a wrap comes off, and the end.
+fn Recording.stops_at(self, moment: Size) -> Bool {
+  moment == 0 or moment == @end() or @wraps_off(moment) != @wraps_off(moment - 1)
+}
+
+fn Recording.wraps_off(self, moment: Size) -> Size { @moments[moment].ribbon.came_off.size }
+
+pub fn Recording.stop_after(self, moment: Size) -> Size? {
+  require moment <= @end()
+  claim (result is none) == (moment == @end())
+  claim if result is some(stop) {
+    moment < stop <= @end()
+      and is_a_stop(@moments, stop)
+      and every between in moment + 1..stop { not is_a_stop(@moments, between) }
+  }
+
+  for later in moment + 1..=@end() {
+    if @stops_at(later) { return later }
+  }
+
+  none
+}
+
+pub fn Recording.stop_before(self, moment: Size) -> Size? {
+  require moment <= @end()
+  claim (result is none) == (moment == 0)
+  claim if result is some(stop) {
+    stop < moment
+      and is_a_stop(@moments, stop)
+      and every between in stop + 1..moment { not is_a_stop(@moments, between) }
+  }
+
+  for earlier in reverse 0..moment {
+    if @stops_at(earlier) { return earlier }
+  }
+
+  none
+}
