@@ -56,6 +56,12 @@ main > .winding { contain: size; min-height: 36rem }
   gap: 0.75rem;
 }
 
+/* The stage gives way to a replay's controls and notes. */
+.replaying > .stage {
+  justify-self: center;
+  width: min(100%, max(20rem, (100dvh - 18rem) * 1200 / 1080));
+}
+
 .bill { display: grid; align-content: start; gap: 1rem }
 
 h1 {

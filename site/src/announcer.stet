@@ -7,7 +7,7 @@ import ./show
 import ./words
 
 pub view Announcer() {
-  live line = words.announcement(show.drop, show.act.request)
+  live line = words.announcement(show.drop, show.act.request, not show.is_waiting)
 
   <p class="announcer" role="status">
     <span key={@line} class.call={not show.is_waiting}>{@line}</span>
@@ -34,6 +34,7 @@ pub view Review(verdict: Verdict) {
       <button class.primary={not verdict.is_a_success()} on.click={show.hoist()}>
         "Try again"
       </button>
+      <button id="replay" on.click={show.replay_or_review()}>"Replay"</button>
       if verdict.is_a_success() {
         <button class="primary" on.click={show.open_next_act()}>"Next act"</button>
       }

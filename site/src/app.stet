@@ -3,7 +3,9 @@ import ./keys
 import ./music_box { SoundButton }
 import ./playbill { Placard, Playbill }
 import ./release { Release }
+import ./replay_controls { ReplayControls }
 import ./stage { Stage }
+import ./watching
 import ./winding { Winding }
 
 view Page() {
@@ -17,9 +19,10 @@ view Page() {
       <Playbill/>
       <footer><HelpButton/><SoundButton/></footer>
     </div>
-    <div class="theater">
+    <div class="theater" class.replaying={watching.is_open}>
       <Stage/>
       <Release/>
+      if watching.replay is some(replay) { <ReplayControls replay={replay}/> }
     </div>
     <Winding/>
   </main>

@@ -24,6 +24,18 @@ pub fn perform(tab: BrowserTab, wraps: Str, pull: Int) {
   expect becomes_true(15s, () => tab.count(css(".review")) == 1)
 }
 
+// Opens the replay of the drop that's being reviewed, paused at the release.
+pub fn rewind(tab: BrowserTab) {
+  tab.click("Replay")
+  tab.click("Pause")
+  tab.type("Moment", "0")
+}
+
+// A replay's time, and what the announcer says.
+pub fn cue_sheet(tab: BrowserTab) -> Text {
+  "{listed(tab, selector: ".time")}: {listed(tab, selector: ".announcer")}"
+}
+
 pub fn listed(tab: BrowserTab, selector: Str = ".cue b") -> Text {
   tab.texts(css(selector)).join(" ")
 }

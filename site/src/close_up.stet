@@ -9,6 +9,7 @@ import ./rules/hand { Hand, part_at }
 import ./rules/vector { Vector, at }
 import ./rules/wrap { Wrap }
 import ./show
+import ./watching
 
 const width = 190.0
 const height = 250.0
@@ -68,6 +69,7 @@ fn animate(canvas: HTMLCanvasElement) {
   var puppet = Puppet()
   var wrap_count = show.rehearsal.cues.size
   var twirl_left = 0.0
+  var cuts_seen = watching.cuts
   var last_frame = await Window.next_frame()
   loop {
     now = await Window.next_frame()
@@ -76,7 +78,11 @@ fn animate(canvas: HTMLCanvasElement) {
     // She turns once on the spot as each wrap goes on.
     if show.rehearsal.cues.size == wrap_count + 1 { twirl_left = twirl_seconds }
     twirl_left = max(twirl_left - seconds, 0.0)
-    (last_frame, wrap_count) = (now, show.rehearsal.cues.size)
+    if cuts_seen != watching.cuts {
+      puppet = Puppet.posed(pose_in(show.drop), rotation_in(show.drop))
+    }
+
+    (last_frame, wrap_count, cuts_seen) = (now, show.rehearsal.cues.size, watching.cuts)
     for step in short_steps(seconds) {
       puppet.take_pose(pose_in(show.drop), twirl_left * 900.0, step)
       puppet.turn_to(rotation_in(show.drop), step)

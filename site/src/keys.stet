@@ -5,7 +5,7 @@ import ./pulling
 import ./rules/wrap { Wrap }
 import ./show
 
-pub type Order = wind(Wrap) | unwind | pull(degrees: Int) | go | mute
+pub type Order = wind(Wrap) | unwind | pull(degrees: Int) | go | replay | mute
 
 pub const commands: List<Command<Order>> = [
   Command { id: :wind(:arms), label: "Wind her arms", keys: "a" },
@@ -17,6 +17,7 @@ pub const commands: List<Command<Order>> = [
   Command { id: :pull(-5), label: "Pull her left", keys: "," },
   Command { id: :pull(5), label: "Pull her right", keys: "." },
   Command { id: :go, label: "Let go, or hoist her up", keys: "g" },
+  Command { id: :replay, label: "Replay, or go back to the review", keys: "r" },
   Command { id: :mute, label: "Turn the sound on or off", keys: "m" },
 ]
 
@@ -31,6 +32,7 @@ pub fn press(event: KeyEvent) {
     :unwind => if show.rehearsal.cues.last() is some(cue) { show.remove(cue.id) }
     :pull(degrees) => show.pull_to(show.rehearsal.pull + degrees)
     :go => show.let_go_or_hoist()
+    :replay => show.replay_or_review()
     :mute => music_box.toggle()
   }
 }

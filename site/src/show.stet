@@ -6,10 +6,12 @@ import ./rules/drop { Drop, Pull, tick_seconds, widest_pull }
 import ./rules/encore { act_numbered }
 import ./rules/progress { Progress }
 import ./rules/promptbook { Promptbook }
+import ./rules/recording { Recording }
 import ./rules/rehearsal { Rehearsal }
 import ./rules/tune
 import ./rules/verdict { Stars, judge, landing_of }
 import ./rules/wrap { Wrap }
+import ./watching
 
 live saved = storage.slot("progress", Progress {})
 pub live progress = @saved.value
@@ -33,7 +35,11 @@ pub live rehearsal = @page.pulled_to(@held_at else @page.pull)
 
 // This is none until she's let go, and stays after she has stopped.
 var performance: Drop? = none
-live shown = if @held_at is none { @performance } else { none }
+live replayed = watching.replay.map(replay => replay.drop())
+live shown = if @held_at is none { @replayed else @performance } else { none }
+
+// The last drop that she finished in the open act.
+pub var last_try: Recording? = none
 
 live waiting = @rehearsal.drop(@act.roses)
 pub live drop = @shown else @waiting
@@ -42,11 +48,19 @@ pub live is_falling = @shown is some(falling) and not falling.is_over()
 pub live path = @waiting.path()
 pub live landing = landing_of(@waiting.ribbon)
 pub live verdict = judge(@drop, @act.request)
+pub live review = if watching.is_open { none } else { @verdict }
 
 // The drop that's shown is always the one that's in the list, among the roses of the open act.
 tested claim @drop.ribbon.went_on == @rehearsal.cues.map(cue => cue.wrap)
 tested claim @drop.pull == @rehearsal.pull and @drop.ribbon.perch == @act.answer.perch
 tested claim @drop.roses.map(rose => rose.place) == @act.roses
+
+// A finished drop ends just as its recording does, and no other is ever replayed.
+tested claim if @performance is some(finished) and finished.is_over() {
+  @last_try is some(recording) and recording.moments[recording.end()] == finished
+} else {
+  not watching.is_open
+}
 
 // The first act is partly wound, so that a newcomer's first drag is rewarded with a tumble.
 fn opening(number: Int, chosen: Act) -> Rehearsal {
@@ -62,6 +76,7 @@ pub fn open_act(number: Size) {
   if number == @act_number { return }
   hoist()
   @before_unwinding = none
+  @last_try = none
   @act_number = number
 }
 
@@ -117,7 +132,10 @@ pub fn pull_to(degrees: Int) {
 pub fn hold_at(degrees: Int) { @held_at = within_range(degrees) }
 pub fn put_back() { @held_at = none }
 
-pub fn hoist() { @performance = none }
+pub fn hoist() {
+  watching.close()
+  @performance = none
+}
 
 pub fn let_go() {
   if not @is_waiting { return }
@@ -130,8 +148,16 @@ pub fn let_go_or_hoist() {
   if @is_waiting { let_go() } else { hoist() }
 }
 
+pub fn replay_or_review() {
+  if watching.is_open {
+    watching.back_to_review()
+  } else if @review is not none and @last_try is some(recording) {
+    watching.open(recording)
+  }
+}
+
 task fall {
-  run while @is_falling
+  run while @is_falling and not watching.is_open
 
   var last_frame = await Window.next_frame()
   var unspent = 0.0
@@ -148,7 +174,10 @@ task fall {
     }
 
     music_box.play(tune.between(before, @drop))
-    if @verdict is some(verdict) { take_a_bow(verdict.stars()) }
+    if @verdict is some(verdict) {
+      @last_try = Recording(@waiting)
+      take_a_bow(verdict.stars())
+    }
   }
 }
 

@@ -14,6 +14,7 @@ import ./rules/acts { Scene }
 import ./rules/drop { Drop }
 import ./rules/theater { height, width }
 import ./show
+import ./watching
 
 // The still canvases are painted again if the window moves to a sharper screen.
 var pixel_ratio = 1.0
@@ -37,7 +38,7 @@ pub view Stage() {
     ></canvas>
     <canvas key={"{@pixel_ratio}"} aria-hidden="true" on.mount={keep_proscenium(element)}></canvas>
     <Announcer/>
-    if show.verdict is some(verdict) { <Review verdict={verdict}/> }
+    if show.review is some(verdict) { <Review verdict={verdict}/> }
   </div>
 }
 
@@ -55,18 +56,25 @@ fn animate(canvas: HTMLCanvasElement) {
   var acrobat = Acrobat(show.drop)
   var petals = Petals()
   var last_seen = show.drop
+  var cuts_seen = watching.cuts
   var last_frame = await Window.next_frame()
   loop {
     now = await Window.next_frame()
     seconds = min(now - last_frame, 250.0) / 1000.0
-    scatter_petals(edit petals, last_seen)
-    (last_frame, last_seen) = (now, show.drop)
+    if cuts_seen == watching.cuts {
+      scatter_petals(edit petals, last_seen)
+    } else {
+      acrobat.cut_to(show.drop)
+      petals.clear()
+    }
+
+    (last_frame, last_seen, cuts_seen) = (now, show.drop, watching.cuts)
     acrobat.follow(show.drop, seconds)
     petals.drift(seconds)
 
     @pixel_ratio = window.device_pixel_ratio
     pen = fresh(canvas, width, height) else return
-    paint_marks(pen, show.drop, show.path, show.rehearsal.known_ticks())
+    paint_marks(pen, show.drop, show.path, show.rehearsal.known_ticks(), show.is_waiting)
     paint_performance(pen, show.drop, acrobat)
     paint_petals(pen, petals.all)
   }

@@ -1,6 +1,6 @@
 // How the page puts things into words.
 import ./rules/acts { Routine }
-import ./rules/drop { Drop, Pull }
+import ./rules/drop { Drop, Pull, ticks_a_second }
 import ./rules/tricks { Showpiece }
 import ./rules/verdict { Landing, Verdict, judge }
 
@@ -11,6 +11,15 @@ pub fn distance(millimeters: Int) -> Text {
 
 expect [0, 50, 994, 995, 1050, 10_000].map(distance)
   == ["0 cm", "5 cm", "99 cm", "1.00 m", "1.05 m", "10.00 m"]
+
+// To the nearest hundredth of a second, with halves going up.
+pub fn time(ticks: Size) -> Text {
+  hundredths = (ticks * 100 + ticks_a_second / 2) / ticks_a_second
+  "{hundredths / 100}.{(hundredths % 100).zero_pad(2)} s"
+}
+
+expect [0, 1, 3, 4, 9, 119, 120, 339, 1206].map(ticks => time(ticks))
+  == ["0.00 s", "0.01 s", "0.03 s", "0.03 s", "0.08 s", "0.99 s", "1.00 s", "2.83 s", "10.05 s"]
 
 pub fn pull(degrees: Pull) -> Text {
   if degrees == 0 { return "Straight down" }
@@ -26,7 +35,7 @@ pub fn forecast(landing: Landing, is_over: Bool) -> Text {
   }
 }
 
-pub fn announcement(drop: Drop, request: Showpiece) -> Text {
+pub fn announcement(drop: Drop, request: Showpiece, is_let_go: Bool) -> Text {
   // While she's in the air he calls what has come off, and at no other time does he name a trick.
   spec is_in_the_air = drop.ticks > 0 and drop.phase is :unrolling | :paused(_) | :settling(_)
   claim if is_in_the_air and not drop.ribbon.came_off.is_empty() {
@@ -49,6 +58,9 @@ pub fn announcement(drop: Drop, request: Showpiece) -> Text {
   claim if drop.phase == :at_rest and not is_a_win { result == "Once more, from the top!" }
   claim if drop.phase == :fallen { result == "Is there a carpenter in the house?" }
 
+  // At the release he always asks for silence, even with no pull or no wraps.
+  claim if is_let_go and drop.ticks == 0 and not drop.is_over() { result == "Silence, please…" }
+
   if drop.phase == :fallen { return "Is there a carpenter in the house?" }
   if judge(drop, request) is some(verdict) {
     return if verdict.is_a_success() { "Voilà!" } else { "Once more, from the top!" }
@@ -58,6 +70,7 @@ pub fn announcement(drop: Drop, request: Showpiece) -> Text {
     return tricks.latest_call(drop.ribbon) else "And she's away!"
   }
 
+  if is_let_go { return "Silence, please…" }
   if drop.ribbon.wound() == 0 { return "But first, we must wind the ribbon." }
   if drop.pull == 0 { "Drag her to one side, and let go!" } else { "Silence, please…" }
 }

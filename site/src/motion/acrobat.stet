@@ -22,6 +22,15 @@ pub fn Acrobat.follow(edit self, drop: Drop, seconds: F64) {
   for step in short_steps(seconds) { @step(drop, step) }
 }
 
+// Puts her there at once, for a jump in a replay.
+pub fn Acrobat.cut_to(edit self, drop: Drop) {
+  @place = drop.place()
+  @puppet = Puppet.posed(pose_in(drop), leaning_rotation(drop))
+  @tail = Streamer(@waist(), centimeters(drop.ribbon.tail))
+}
+
+fn leaning_rotation(drop: Drop) -> F64 { rotation_in(drop, lean: -drop.angle * 0.45) }
+
 fn Acrobat.step(edit self, drop: Drop, seconds: F64) {
   @clock += seconds
 
@@ -30,6 +39,6 @@ fn Acrobat.step(edit self, drop: Drop, seconds: F64) {
   shift = (drop.place() - @place) * (haste * seconds)
   @place += shift
   @puppet.take_pose(pose_in(drop), shift.x / seconds + 50.0 * (@clock * 1.6).sin(), seconds)
-  @puppet.turn_to(rotation_in(drop, lean: -drop.angle * 0.45), seconds)
+  @puppet.turn_to(leaning_rotation(drop), seconds)
   @tail.follow(@waist(), centimeters(drop.ribbon.tail), @clock, seconds)
 }

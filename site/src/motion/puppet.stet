@@ -58,14 +58,23 @@ fn Spring.pull_toward(edit self, target: F64, seconds: F64) {
   @value += @speed * seconds
 }
 
+fn springs_at(pose: Pose) -> List<Spring> {
+  pose.angles.map(degrees => Spring { value: degrees.to_radians() })
+}
+
 pub type Puppet {
-  joints: List<Spring> = Pose.ready.angles.map(degrees => Spring { value: degrees.to_radians() }),
+  joints: List<Spring> = springs_at(:ready),
   spin: F64 = 0.0,
   pub readonly hub: Vector = Vector {},
   pub readonly rotation: F64 = 0.0,
 }
 
 pub fn Puppet.new() -> Puppet { Puppet {} }
+
+// She's already still in this pose.
+pub fn Puppet.posed(pose: Pose, rotation: F64) -> Puppet {
+  Puppet { joints: springs_at(pose), hub: pose.hub, rotation }
+}
 
 pub fn Puppet.angle(self, joint: Joint) -> F64 { @joints[Int(joint)].value }
 

@@ -9,7 +9,7 @@ pub type Streamer { beads: List<Vector>, speeds: List<Vector>, link: F64 }
 pub fn Streamer.new(from: Vector, length: F64) -> Streamer {
   link = length / F64(links)
   Streamer {
-    beads: List.filled_by(links + 1, i => from + at(0.0, link * F64(i))),
+    beads: List.filled_by(links + 1, i => at(from.x, min(from.y + link * F64(i), floor))),
     speeds: List.filled(links + 1, Vector {}),
     link,
   }

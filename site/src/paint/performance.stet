@@ -11,9 +11,9 @@ import ./ribbons { paint_ribbon, taut }
 import ./roses { paint_hung_rose }
 
 // The chalk goes behind her. Before she's let go it looks ahead, and afterward it looks back.
-pub fn paint_marks(pen: Pen, drop: Drop, path: [Step], known_ticks: Int) {
+pub fn paint_marks(pen: Pen, drop: Drop, path: [Step], known_ticks: Int, is_waiting: Bool) {
   chalk.paint_band(pen)
-  if drop.ticks > 0 {
+  if not is_waiting {
     chalk.paint_trail(pen, path[..min(drop.ticks, path.size)])
     return
   }

@@ -4,7 +4,9 @@ import ./drop { Drop }
 pub type Recording { pub readonly moments: List<Drop> }
   // It runs from the release until she's still or hits the stage, and leaves out no tick.
   claim @moments.size >= 2
-  claim every i, drop in @moments { drop.ticks == i and drop.is_over() == (i == @moments.size - 1) }
+  claim every i, drop in @moments {
+    drop.ticks == i and drop.is_over() == (i == @moments.size - 1)
+  }
   claim every i in 1..@moments.size { identical(@moments[i], a_tick_after(@moments[i - 1])) }
 
 spec fn a_tick_after(drop: Drop) -> Drop {

@@ -1,0 +1,40 @@
+// The controls under the stage, for moving about in a replay.
+import ./rules/replay { Replay }
+import ./watching { steer }
+import ./words
+
+pub view ReplayControls(replay: Replay) {
+  live moment: Int = replay.moment
+
+  <section class="replay" aria-label="Replay controls">
+    <div class="timeline">
+      <button
+        class="primary"
+        autofocus
+        on.click={steer(it => if it.is_playing { it.pause() } else { it.play() })}
+      >
+        if replay.is_playing { "Pause" } else { "Play" }
+      </button>
+      <label for="moment">"Moment"</label>
+      <input
+        id="moment"
+        type="range"
+        min="0"
+        max={replay.recording.end()}
+        aria-valuetext={words.time(replay.moment)}
+        value={@moment}
+        on.pointerdown={steer(it => it.pause())}
+        on.input={steer(it => it.pause_at(value))}
+      />
+      <span class="time">{words.time(replay.moment)}</span>
+    </div>
+    <div class="steps">
+      <button aria-pressed={replay.is_slow} on.click={steer(it => it.is_slow = not it.is_slow)}>
+        "Slow"
+      </button>
+      <button on.click={steer(it => it.previous_wrap())}>"Previous wrap"</button>
+      <button on.click={steer(it => it.next_wrap())}>"Next wrap"</button>
+      <button class="back" on.click={watching.back_to_review()}>"Back to review"</button>
+    </div>
+  </section>
+}

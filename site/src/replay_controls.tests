@@ -1,0 +1,113 @@
+import test_tabs { BrowserTab, css, role, wait }
+import ./audience {
+  cue_sheet, has_a_rose_at, has_her_waist_at, listed, perform, rewind, take_a_seat,
+}
+
+with test_tabs
+
+fn roses_hanging(tab: BrowserTab) -> Size {
+  wait(400ms)
+  [(817.0, 486.0), (256.0, 662.0)].count(((x, y)) => has_a_rose_at(tab, x, y))
+}
+
+test "going back through a win rewinds wraps, rehangs roses and takes back calls and goals" {
+  set_time_limit(2m)
+  tab = take_a_seat()
+  perform(tab, "Waist Arms Arms Arms Arms Waist", -50)
+  rewind(tab)
+  expect tab.count(css(".review")) == 0 and cue_sheet(tab) == "0.00 s: Silence, please…"
+  expect roses_hanging(tab) == 2 and tab.is_visible("5.60 m wound + 4.40 m free = 10 m")
+  for time in ["0.61", "1.39", "2.11", "2.83", "3.54", "3.89", "5.90", "5.90"] {
+    expect tab.is_visible(role(:tab, "Act 1, 3 stars"))
+    tab.click("Next wrap")
+    expect listed(tab, selector: ".time") == "{time} s"
+  }
+
+  expect cue_sheet(tab) == "5.90 s: Voilà!" and tab.count(role(:img, "Earned")) == 3
+  expect roses_hanging(tab) == 0 and tab.is_visible("She stopped 5 cm above the stage.")
+  for _ in 0..3 { tab.click("Previous wrap") }
+  expect cue_sheet(tab) == "2.83 s: Triple cartwheel! The Windmill!" and roses_hanging(tab) == 1
+  expect tab.count(role(:img, "Earned")) == 0
+    and tab.is_visible("She'll stop 5 cm above the stage.")
+  expect tab.is_visible("1.60 m wound + 8.40 m free = 10 m")
+  expect listed(tab, selector: ".cue.off b") == "Waist Arms Arms Arms"
+  tab.press_in("Moment", "left")
+  expect cue_sheet(tab) == "2.82 s: Double cartwheel!"
+  expect tab.is_visible("1.61 m wound + 8.39 m free = 10 m")
+  expect listed(tab, selector: ".cue.off b, .cue.running small") == "Waist Arms Arms cartwheel"
+  expect tab.is_visible(role(:tab, "Act 1, 3 stars"))
+}
+
+test "it plays to the end and pauses, starts over slowly, and gives back the same card" {
+  set_time_limit(2m)
+  tab = take_a_seat()
+  tab.click(role(:tab, "Act 8, 0 stars"))
+  perform(tab, "Arms Waist Waist Arms Slipknot Waist Hitch Slipknot Knees Knees", 65)
+  review = tab.screen()
+  rewind(tab)
+  for _ in 0..3 { tab.click("Next wrap") }
+  expect cue_sheet(tab) == "2.21 s: Pause!"
+  tab.press_in("Moment", "left")
+  expect cue_sheet(tab) == "2.20 s: Double somersault!"
+  for _ in 0..3 { tab.click("Next wrap") }
+  expect cue_sheet(tab) == "2.89 s: Back twirl! The Second Thought!"
+  tab.click("Play")
+  wait(7s)
+  expect cue_sheet(tab) == "8.28 s: Voilà!" and tab.count(css(".review")) == 0
+  tab.click("Slow")
+  expect tab.attribute("Slow", "aria-pressed") == "true"
+  tab.set_frame_rate(20)
+  tab.click("Play")
+  wait(2s)
+  expect 54 <= (tab.value("Moment").to_int() else 0) <= 60
+  tab.click("Back to review")
+  expect tab.is_visible("Bravissima!") and tab.is_visible("Next act") and tab.screen() == review
+}
+
+test "the slider and both wrap buttons pause it, even with no stop to go to" {
+  set_time_limit(2m)
+  tab = take_a_seat()
+  perform(tab, "Arms Arms", 0)
+  rewind(tab)
+  for (control, result) in [
+    ("Previous wrap", "0.00 s: Silence, please…"),
+    ("Next wrap", "0.85 s: Cartwheel!"),
+    ("Moment", "0.50 s: And she's away!"),
+  ] {
+    tab.click("Play")
+    if control == "Moment" { tab.type(control, "60") } else { tab.click(control) }
+    wait(1s)
+    expect tab.is_visible("Play") and cue_sheet(tab) == result
+  }
+}
+
+test "the keyboard keeps its place going into a replay and out again" {
+  set_time_limit(2m)
+  tab = take_a_seat()
+  tab.press("g")
+  tab.press("r")
+  expect tab.count("Moment") == 0
+  wait(5s)
+  tab.press("r")
+  expect tab.is_focused("Pause")
+  for key in ["space", "tab", "end", "left"] { tab.press(key) }
+  expect tab.is_visible("Play") and listed(tab, selector: ".announcer") == "Twirl!"
+  tab.press("r")
+  expect tab.is_focused("Replay") and tab.is_visible("Not quite")
+}
+
+test "after a jump, the very next frame has her where she was and turned as she was" {
+  set_time_limit(2m)
+  tab = take_a_seat()
+  perform(tab, "Arms Arms", 0)
+  rewind(tab)
+  tab.set_frame_rate(60)
+  wait(400ms)
+
+  // At 0.50 s she's half way through a cartwheel, so her bodice is below her waist.
+  for (moment, waist, bodice) in [(60, 370.0, 28.0), (0, 310.0, 0.0), (400, 550.0, 0.0)] {
+    tab.type("Moment", "{moment}")
+    wait(20ms)
+    expect has_her_waist_at(tab, 600.0, waist + bodice)
+  }
+}

@@ -1,0 +1,53 @@
+// The replay that's being watched. It's kept apart from show.stet, so it can't change the game.
+import ./music_box
+import ./rules/recording { Recording }
+import ./rules/replay { Replay }
+import ./rules/tune
+import ./show
+
+pub var replay: Replay? = none
+pub live is_open = @replay is not none
+
+// How often the moment has jumped. The painters cut to it then, where they'd otherwise glide.
+pub var cuts = 0
+
+pub fn open(recording: Recording) {
+  @replay = Replay(recording)
+  @cuts += 1
+}
+
+pub fn close() { @replay = none }
+
+pub fn back_to_review() {
+  close()
+  @cuts += 1
+  Window.focus("replay")
+}
+
+pub fn steer(control: pure fn(edit Replay)) {
+  if edit @replay is some(watched) {
+    before = copy watched.moment
+    control(edit watched)
+    if watched.moment != before { @cuts += 1 }
+  }
+}
+
+// It waits while a drag is holding her.
+task play {
+  run while @replay is some(watched) and watched.is_playing and not show.is_waiting
+
+  var last_frame = await Window.next_frame()
+  loop {
+    now = await Window.next_frame()
+    run_for(min(now - last_frame, 250.0) / 1000.0)
+    last_frame = now
+  }
+}
+
+fn run_for(seconds: F64) {
+  if edit @replay is some(watched) {
+    before = watched.drop()
+    watched.run_for(seconds)
+    music_box.play(tune.between(before, watched.drop()))
+  }
+}
