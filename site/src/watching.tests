@@ -1,0 +1,131 @@
+import test_tabs { BrowserTab, css, role, wait }
+import ./audience { cue_sheet, listed, perform, point_at, rewind, take_a_seat, wind }
+
+with test_tabs
+
+fn all_that_is_saved(tab: BrowserTab) -> List<(Text, Text?)> {
+  tab.stored_keys(:local).sorted().map(key => (key, tab.stored(:local, key)))
+}
+
+test "watching saves nothing and leaves Undo on offer, and Undo ends it" {
+  set_time_limit(2m)
+  tab = take_a_seat()
+  perform(tab, "", 0)
+  saved = all_that_is_saved(tab)
+  expect not saved.is_empty()
+  tab.press("r")
+  for round in 0..3 {
+    if round > 0 { tab.click("Play") }
+    wait(3s)
+    expect cue_sheet(tab) == "2.01 s: Once more, from the top!"
+  }
+
+  tab.click("Previous wrap")
+  expect cue_sheet(tab) == "0.00 s: Silence, please…" and all_that_is_saved(tab) == saved
+  tab.click("Undo")
+  expect tab.count("Moment") == 0 and listed(tab) == "Arms Arms Waist" and tab.is_visible("Let go")
+}
+
+test "a replayed win records no star" {
+  set_time_limit(2m)
+  tab = take_a_seat()
+  perform(tab, "Waist Arms Arms Arms Arms Waist", -50)
+  tab.store(:local, "progress", none)
+  tab.click("Replay")
+  wait(7s)
+  expect cue_sheet(tab) == "5.90 s: Voilà!"
+  tab.click("Back to review")
+  wait(1s)
+  expect tab.is_visible("Bravissima!") and tab.stored(:local, "progress") is none
+}
+
+fn start_a_drag(tab: BrowserTab) {
+  point_at(tab, 600.0, 310.0)
+  tab.pointer_down()
+  point_at(tab, 900.0, 390.0)
+  expect tab.is_visible("45° right")
+}
+
+test "a drag that's called off leaves a replay as it was, paused or playing" {
+  set_time_limit(2m)
+  tab = take_a_seat()
+  perform(tab, "Waist Arms Arms", -50)
+  rewind(tab)
+  tab.type("Moment", "188")
+  for is_playing in [false, true] {
+    if is_playing { tab.click("Play") }
+    before = tab.screen()
+    start_a_drag(tab)
+    wait(1s)
+    tab.press("escape")
+    tab.pointer_up()
+    expect tab.screen() == before and cue_sheet(tab) == "1.57 s: Double cartwheel!"
+    wait(4s)
+    expect (tab.screen() != before) == is_playing
+  }
+}
+
+test "winding Knees here or in another tab ends the replay, and then r does nothing" {
+  set_time_limit(2m)
+  (tab, other) = (take_a_seat(), take_a_seat())
+  perform(tab, "Waist Arms Arms", -50)
+  rewind(tab)
+  tab.type("Moment", "188")
+  [tab, other][each(0, 1)].click(role(:button, "Knees"))
+  wait(400ms)
+  expect tab.count("Moment") == 0 and tab.is_visible("Let go")
+  expect listed(tab) == "Knees Arms Arms Waist"
+  before = tab.screen()
+  tab.press("r")
+  expect tab.screen() == before
+}
+
+type Hoist = button | key | pull | removal | unwinding | drag | another_act
+
+test "whatever hoists her ends the replay" {
+  set_time_limit(3m)
+  tab = take_a_seat()
+  for hoist in Hoist.all {
+    perform(tab, "Hitch", 0)
+    tab.click("Replay")
+    wait(600ms)
+    expect tab.count("Moment") == 1
+    match hoist {
+      :button => tab.click("Hoist her up")
+      :key => tab.press("g")
+      :pull => tab.type("Pull", "10")
+      :removal => tab.click("Remove wrap 1")
+      :unwinding => tab.click("Unwind all")
+      :drag => {
+        start_a_drag(tab)
+        tab.pointer_up()
+      }
+      :another_act => tab.click(role(:tab, "Act 2, 0 stars"))
+    }
+
+    expect tab.count("Moment") == 0 and tab.count(css(".review")) == 0
+    expect tab.is_visible(if hoist == :drag { "Hoist her up" } else { "Let go" })
+  }
+}
+
+fn readings(tab: BrowserTab) -> List<Text> {
+  tab.texts(css(".announcer, .goals, .cue.off b, .cue.running small, .sum, .forecast"))
+}
+
+test "a replay reads just as the drop did, frame for frame" {
+  set_time_limit(3m)
+  tab = take_a_seat()
+  wind(tab, each("Waist Knees Hitch Slipknot Arms", "Slipknot Knees Arms Arms Arms Arms"))
+  runs = ["Let go", "Replay"].map(button => {
+    tab.click(button)
+    var seen: List<List<Text>> = [readings(tab)]
+    for _ in 0..35 {
+      wait(200ms)
+      if seen.last() != readings(tab) { seen.push(readings(tab)) }
+    }
+
+    seen
+  })
+
+  expect runs[0].size > 12 and runs[1] == runs[0]
+}
