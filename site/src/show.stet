@@ -57,7 +57,7 @@ tested claim @drop.roses.map(rose => rose.place) == @act.roses
 
 // A finished drop ends just as its recording does, and no other is ever replayed.
 tested claim if @performance is some(finished) and finished.is_over() {
-  @last_try is some(recording) and recording.moments[recording.end()] == finished
+  @last_try is some(recording) and recording.last() == finished
 } else {
   not watching.is_open
 }

@@ -37,6 +37,7 @@ pub fn Recording.new(start: Drop) -> Recording {
 }
 
 pub fn Recording.end(self) -> Size { @moments.size - 1 }
+pub fn Recording.last(self) -> Drop { @moments[@end()] }
 
 // The stops are the release, each moment at which a wrap comes off, and the end.
 fn Recording.stops_at(self, moment: Size) -> Bool {
