@@ -48,18 +48,13 @@ main {
 
 main > .winding { contain: size; min-height: 36rem }
 
-.theater {
-  container-type: inline-size;
-  display: grid;
-  grid-template-columns: 100%;
-  align-content: center;
-  gap: 0.75rem;
-}
+.house { display: grid; grid-template-columns: 100%; align-content: center; gap: 0.5rem }
+.theater { container-type: inline-size; display: grid; grid-template-columns: 100%; gap: 0.75rem }
 
 /* The stage gives way to a replay's controls and notes. */
 .replaying > .stage {
   justify-self: center;
-  width: min(100%, max(20rem, (100dvh - 18rem) * 1200 / 1080));
+  width: min(100%, max(20rem, (100dvh - 19rem) * 1200 / 1080));
 }
 
 .bill { display: grid; align-content: start; gap: 1rem }
@@ -87,7 +82,7 @@ h1 {
   .bill { display: contents }
   .bill > * { grid-column: 1 / -1; order: 1 }
   .bill > header { order: -1 }
-  .theater { align-self: start }
+  .house { align-self: start }
   h1 { font-size: 1.625rem }
 }
 
@@ -96,6 +91,7 @@ h1 {
   main { grid-template-columns: minmax(0, 30rem); gap: 0.75rem; padding: 0.75rem 0.75rem 1.5rem }
   main > .winding { contain: none; min-height: 0 }
   body { background: var(--darkness) }
+  .house { display: contents }
 
   .theater {
     position: sticky;

@@ -1,6 +1,7 @@
 import ./help { HelpButton }
 import ./keys
 import ./music_box { SoundButton }
+import ./notes { Notes }
 import ./playbill { Placard, Playbill }
 import ./release { Release }
 import ./replay_controls { ReplayControls }
@@ -19,10 +20,13 @@ view Page() {
       <Playbill/>
       <footer><HelpButton/><SoundButton/></footer>
     </div>
-    <div class="theater" class.replaying={watching.is_open}>
-      <Stage/>
-      <Release/>
-      if watching.replay is some(replay) { <ReplayControls replay={replay}/> }
+    <div class="house">
+      <div class="theater" class.replaying={watching.is_open}>
+        <Stage/>
+        <Release/>
+        if watching.replay is some(replay) { <ReplayControls replay={replay}/> }
+      </div>
+      if watching.replay is some(replay) { <Notes replay={replay}/> }
     </div>
     <Winding/>
   </main>

@@ -4,6 +4,7 @@ import ./music_box
 import ./rules/acts { Act }
 import ./rules/drop { Drop, Pull, tick_seconds, widest_pull }
 import ./rules/encore { act_numbered }
+import ./rules/misses { misses_in }
 import ./rules/progress { Progress }
 import ./rules/promptbook { Promptbook }
 import ./rules/recording { Recording }
@@ -40,6 +41,7 @@ live shown = if @held_at is none { @replayed else @performance } else { none }
 
 // The last drop that she finished in the open act.
 pub var last_try: Recording? = none
+pub live misses = if @last_try is some(recording) { misses_in(recording) } else { [] }
 
 live waiting = @rehearsal.drop(@act.roses)
 pub live drop = @shown else @waiting

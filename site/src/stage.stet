@@ -4,12 +4,14 @@ import browser
 import ./announcer { Announcer, Review }
 import ./motion/acrobat { Acrobat }
 import ./motion/petals { Petals }
+import ./paint/chalk { paint_shortfall }
 import ./paint/pen { fresh }
 import ./paint/performance { paint_marks, paint_performance }
 import ./paint/proscenium { paint_proscenium }
 import ./paint/roses { paint_petals }
 import ./paint/scenery { paint_scenery }
 import ./pulling
+import ./rose_tags { RoseNumbers }
 import ./rules/acts { Scene }
 import ./rules/drop { Drop }
 import ./rules/theater { height, width }
@@ -37,6 +39,7 @@ pub view Stage() {
       on.pointercancel={pulling.cancel()}
     ></canvas>
     <canvas key={"{@pixel_ratio}"} aria-hidden="true" on.mount={keep_proscenium(element)}></canvas>
+    if watching.is_open and not show.is_waiting { <RoseNumbers/> }
     <Announcer/>
     if show.review is some(verdict) { <Review verdict={verdict}/> }
   </div>
@@ -76,6 +79,12 @@ fn animate(canvas: HTMLCanvasElement) {
     pen = fresh(canvas, width, height) else return
     paint_marks(pen, show.drop, show.path, show.rehearsal.known_ticks(), show.is_waiting)
     paint_performance(pen, show.drop, acrobat)
+    for miss in show.misses {
+      if watching.is_open and miss.moment == show.drop.ticks {
+        paint_shortfall(pen, acrobat.waist(), miss.place)
+      }
+    }
+
     paint_petals(pen, petals.all)
   }
 }

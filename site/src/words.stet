@@ -1,6 +1,8 @@
 // How the page puts things into words.
 import ./rules/acts { Routine }
 import ./rules/drop { Drop, Pull, ticks_a_second }
+import ./rules/misses { Miss }
+import ./rules/ribbon { Ribbon }
 import ./rules/tricks { Showpiece }
 import ./rules/verdict { Landing, Verdict, judge }
 
@@ -99,6 +101,28 @@ pub fn summary(verdict: Verdict, rose_count: Size) -> Text {
   }
 
   "She caught {roses}, and {ending}."
+}
+
+pub fn shortfall(miss: Miss) -> Text { distance(miss.centimeters * 10) }
+
+// These take the ribbon as it was at the note's moment.
+pub fn miss_note(miss: Miss, ribbon: Ribbon) -> Text {
+  "Rose {miss.number}: missed by {shortfall(miss)}, {whereabouts(ribbon)}"
+}
+
+pub fn crash_note(ribbon: Ribbon) -> Text { "Hit the stage {whereabouts(ribbon)}" }
+
+fn whereabouts(ribbon: Ribbon) -> Text {
+  // It names the first wrap that isn't yet off, counting from the top of the list.
+  spec off = ribbon.came_off.size
+  spec all = ribbon.went_on.size
+  claim if off == all { result == "on her last swing" }
+  claim if off < all {
+    result == "on wrap {off + 1} ({ribbon.went_on[all - 1 - off].title})"
+  }
+
+  wrap = ribbon.outermost() else return "on her last swing"
+  "on wrap {ribbon.came_off.size + 1} ({wrap.title})"
 }
 
 pub fn prompt(answer: Routine) -> Text {

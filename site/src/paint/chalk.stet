@@ -91,3 +91,11 @@ pub fn paint_trail(pen: Pen, path: [Step]) {
 
   pen.global_alpha = 1
 }
+
+// The gap between her and a rose that she missed. Its dark edge shows on any scenery.
+pub fn paint_shortfall(pen: Pen, waist: Vector, rose: Vector) {
+  for (color, width) in [("rgb(10 14 30 / 0.6)", 9.0), ("#ffffff", 5.0)] {
+    line(pen, [waist, rose], color, width)
+    for end in [waist, rose] { dot(pen, end, width / 2.0 + 4.0, color) }
+  }
+}
