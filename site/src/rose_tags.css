@@ -17,3 +17,4 @@
 }
 
 .caught { opacity: 0.4 }
+.shortfall { background: rgb(17 11 29 / 0.7); color: var(--cream); font-weight: 600 }

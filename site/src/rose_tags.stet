@@ -3,6 +3,7 @@ import ./rules/misses { in_order }
 import ./rules/theater { height, width }
 import ./rules/vector { Vector }
 import ./show
+import ./words
 
 pub view RoseNumbers() {
   for i, rose in in_order(show.drop.roses) key i {
@@ -11,6 +12,13 @@ pub view RoseNumbers() {
       "{i + 1}"
       if rose.is_caught { <span class="sr-only">" (caught)"</span> }
     </Tag>
+  }
+}
+
+// How much nearer she had to come on her last try.
+pub view Shortfalls() {
+  for miss in show.misses {
+    <Tag place={miss.place} class="shortfall">{words.shortfall(miss)}</Tag>
   }
 }
 

@@ -40,7 +40,8 @@ live replayed = watching.replay.map(replay => replay.drop())
 live shown = if @held_at is none { @replayed else @performance } else { none }
 
 // The last drop that she finished in the open act.
-pub var last_try: Recording? = none
+var last_try: Recording? = none
+pub live last_path = if @last_try is some(recording) { recording.moments[0].path() } else { [] }
 pub live misses = if @last_try is some(recording) { misses_in(recording) } else { [] }
 
 live waiting = @rehearsal.drop(@act.roses)

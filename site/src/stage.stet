@@ -4,14 +4,14 @@ import browser
 import ./announcer { Announcer, Review }
 import ./motion/acrobat { Acrobat }
 import ./motion/petals { Petals }
-import ./paint/chalk { paint_shortfall }
+import ./paint/chalk { paint_last_try, paint_shortfall }
 import ./paint/pen { fresh }
 import ./paint/performance { paint_marks, paint_performance }
 import ./paint/proscenium { paint_proscenium }
 import ./paint/roses { paint_petals }
 import ./paint/scenery { paint_scenery }
 import ./pulling
-import ./rose_tags { RoseNumbers }
+import ./rose_tags { RoseNumbers, Shortfalls }
 import ./rules/acts { Scene }
 import ./rules/drop { Drop }
 import ./rules/theater { height, width }
@@ -39,7 +39,7 @@ pub view Stage() {
       on.pointercancel={pulling.cancel()}
     ></canvas>
     <canvas key={"{@pixel_ratio}"} aria-hidden="true" on.mount={keep_proscenium(element)}></canvas>
-    if watching.is_open and not show.is_waiting { <RoseNumbers/> }
+    if show.is_waiting { <Shortfalls/> } else if watching.is_open { <RoseNumbers/> }
     <Announcer/>
     if show.review is some(verdict) { <Review verdict={verdict}/> }
   </div>
@@ -77,6 +77,7 @@ fn animate(canvas: HTMLCanvasElement) {
 
     @pixel_ratio = window.device_pixel_ratio
     pen = fresh(canvas, width, height) else return
+    if show.is_waiting { paint_last_try(pen, show.last_path) }
     paint_marks(pen, show.drop, show.path, show.rehearsal.known_ticks(), show.is_waiting)
     paint_performance(pen, show.drop, acrobat)
     for miss in show.misses {

@@ -92,6 +92,12 @@ pub fn paint_trail(pen: Pen, path: [Step]) {
   pen.global_alpha = 1
 }
 
+// The trail of her last try is a pale, broad smear, so it can't be taken for the dotted line.
+pub fn paint_last_try(pen: Pen, path: [Step]) {
+  trail = path.filter(step => step.wrap is not none).map(step => step.place)
+  line(pen, trail, "rgb(235 235 255 / 0.25)", 16.0)
+}
+
 // The gap between her and a rose that she missed. Its dark edge shows on any scenery.
 pub fn paint_shortfall(pen: Pen, waist: Vector, rose: Vector) {
   for (color, width) in [("rgb(10 14 30 / 0.6)", 9.0), ("#ffffff", 5.0)] {

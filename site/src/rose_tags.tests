@@ -1,0 +1,63 @@
+import test_tabs { BrowserTab, css, role, wait }
+import ./audience { paint_at, perform, take_a_seat }
+
+with test_tabs
+
+// Whether the faint band is where the winding below takes her with a pull of 30° left, and of 50°
+// left.
+fn trails(tab: BrowserTab) -> List<Bool> {
+  wait(400ms)
+  [(379.6, 789.5), (822.9, 368.7)].map(((x, y)) => {
+    color = paint_at(tab, x, y)
+    50 < color.a < 80 and color.b > color.r
+  })
+}
+
+fn labels(tab: BrowserTab) -> List<Text> { tab.texts(css(".shortfall")) }
+
+fn miss_both_roses() -> BrowserTab {
+  tab = take_a_seat()
+  expect trails(tab) == [false, false] and labels(tab).is_empty()
+  perform(tab, "Waist Arms Arms Arms Arms Waist", -30)
+  expect labels(tab).is_empty()
+  tab.click("Try again")
+  expect trails(tab) == [true, false] and labels(tab) == ["3 cm", "80 cm"]
+  tab
+}
+
+test "the last try stays put until another drop has finished, or another act is opened" {
+  set_time_limit(2m)
+  tab = miss_both_roses()
+  places = tab.bounding_boxes(css(".shortfall"))
+  expect places[0].y < places[1].y and places[0].x > places[1].x
+  tab.type("Pull", "-50")
+  tab.press("h")
+  expect trails(tab)[0] and tab.bounding_boxes(css(".shortfall")) == places
+  tab.press("u")
+  tab.click("Let go")
+  wait(600ms)
+  expect not trails(tab)[0] and labels(tab).is_empty()
+  tab.click("Hoist her up")
+  expect trails(tab)[0] and labels(tab) == ["3 cm", "80 cm"]
+  tab.click("Let go")
+  wait(7s)
+  tab.click("Try again")
+
+  // This takes the dotted line off the trail.
+  tab.type("Pull", "0")
+  expect trails(tab) == [false, true] and labels(tab).is_empty()
+  for act in ["Act 2, 0 stars", "Act 1, 3 stars"] { tab.click(role(:tab, act)) }
+  expect trails(tab) == [false, false]
+}
+
+test "reloading, or a visit to another act, clears the last try and its labels" {
+  set_time_limit(2m)
+  tab = miss_both_roses()
+  if each(true, false) {
+    tab.reload()
+  } else {
+    for act in [2, 1] { tab.click(role(:tab, "Act {act}, 0 stars")) }
+  }
+
+  expect trails(tab) == [false, false] and labels(tab).is_empty()
+}
