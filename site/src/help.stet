@@ -38,5 +38,13 @@ view Steps() {
       <b>"Pull her aside, and let go. "</b>
       "The dotted line shows how she'll begin, and rings each rose that it reaches. It grows longer each time you try."
     </li>
+    <li>
+      <b>"Replay the drop. "</b>
+      "Press Replay on the review to watch it again, slowly, a moment at a time or from wrap to wrap. Each missed rose has a note that says how near she came, and on which wrap. Press a note to see that moment."
+    </li>
+    <li>
+      <b>"Learn from the last try. "</b>
+      "While she waits, a pale band shows the way that she last fell, and each rose that she missed says by how much."
+    </li>
   </ol>
 }

@@ -33,3 +33,11 @@ test "the keys do nothing behind the help" {
   tab.press("escape")
   expect tab.count(role(:dialog)) == 0 and listed(tab) == "Arms Arms Waist"
 }
+
+test "the help describes the replay, its key and the last try" {
+  tab = take_a_seat()
+  tab.click("How to play")
+  for words in ["Press a note", "Replay, or go back to the review", "Learn from the last try"] {
+    expect tab.has_text(role(:dialog), words)
+  }
+}
