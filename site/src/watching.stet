@@ -12,6 +12,8 @@ pub live is_open = @replay is not none
 pub var cuts = 0
 
 pub fn open(recording: Recording) {
+  claim Storage.set never called and music_box.play never called
+
   @replay = Replay(recording)
   @cuts += 1
 }
@@ -19,12 +21,16 @@ pub fn open(recording: Recording) {
 pub fn close() { @replay = none }
 
 pub fn back_to_review() {
+  claim Storage.set never called and music_box.play never called
+
   close()
   @cuts += 1
   Window.focus("replay")
 }
 
 pub fn steer(control: pure fn(edit Replay)) {
+  claim Storage.set never called and music_box.play never called
+
   if edit @replay is some(watched) {
     before = copy watched.moment
     control(edit watched)
@@ -45,6 +51,8 @@ task play {
 }
 
 fn run_for(seconds: F64) {
+  claim Storage.set never called and tune.fanfare never called
+
   if edit @replay is some(watched) {
     before = watched.drop()
     watched.run_for(seconds)

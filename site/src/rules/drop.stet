@@ -66,7 +66,7 @@ spec fn ticks_to_go(phase: Phase, ribbon: Ribbon) -> Int {
   }
 }
 
-spec fn is_within_reach(rose: Vector, waist: Vector) -> Bool {
+pub spec fn is_within_reach(rose: Vector, waist: Vector) -> Bool {
   (across, down) = (waist.x - rose.x, waist.y - rose.y)
   (across * across + down * down).sqrt() <= 62.0
 }

@@ -1,5 +1,5 @@
 // Every moment of one finished drop. A moment is a count of ticks since the release.
-import ./drop { Drop }
+import ./drop { Drop, is_within_reach }
 
 pub type Recording { pub readonly moments: List<Drop> }
   // It runs from the release until she's still or hits the stage, and leaves out no tick.
@@ -8,6 +8,13 @@ pub type Recording { pub readonly moments: List<Drop> }
     drop.ticks == i and drop.is_over() == (i == @moments.size - 1)
   }
   claim every i in 1..@moments.size { identical(@moments[i], a_tick_after(@moments[i - 1])) }
+  claim every i in 1..@moments.size { has_all_in_reach(@moments[i]) }
+
+spec fn has_all_in_reach(drop: Drop) -> Bool {
+  every rose in drop.roses {
+    rose.is_caught or not is_within_reach(rose.place, drop.place())
+  }
+}
 
 spec fn a_tick_after(drop: Drop) -> Drop {
   var next = drop
@@ -29,7 +36,15 @@ pub fn Recording.new(start: Drop) -> Recording {
   var drop = start
   var moments: List<Drop> = [drop]
   while not drop.is_over() {
+    invariant moments.size >= 1 and identical(moments[0], start)
+    invariant identical(drop, moments[moments.size - 1])
+    invariant every i, seen in moments { seen.ticks == i }
+    invariant every i in 0..moments.size - 1 { not moments[i].is_over() }
+    invariant every i in 1..moments.size { identical(moments[i], a_tick_after(moments[i - 1])) }
+    invariant every i in 1..moments.size { has_all_in_reach(moments[i]) }
+
     drop.tick()
+    prove has_all_in_reach(drop)
     moments.push(drop)
   }
 
@@ -76,4 +91,21 @@ pub fn Recording.stop_before(self, moment: Size) -> Size? {
   }
 
   none
+}
+
+// Whatever moment is shown, it's of the same winding, and she's credited with nothing from a later
+// one: the wraps that are off and the roses that she has are still so at every moment after it.
+pub proof fn never_runs_ahead(recording: Recording, moment: Size, later: Size) {
+  require moment <= later <= recording.end()
+
+  spec shown = recording.moments[moment]
+  spec after = recording.moments[later]
+  claim shown.ribbon.went_on == after.ribbon.went_on
+  claim shown.ribbon.came_off.size <= after.ribbon.came_off.size
+  claim shown.roses.size == after.roses.size
+  claim every i, rose in shown.roses {
+    identical(after.roses[i].place, rose.place) and (after.roses[i].is_caught or not rose.is_caught)
+  }
+
+  if moment < later { never_runs_ahead(recording, moment, later - 1) }
 }
