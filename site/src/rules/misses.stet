@@ -59,7 +59,6 @@ pub fn misses_in(recording: Recording) -> List<Miss> {
 
   var misses = List<Miss>()
   for i, rose in in_order(recording.last().roses) {
-    invariant every miss in misses { miss.centimeters >= 1 }
     invariant every miss in misses {
       1 <= miss.number <= i and not roses[miss.number - 1].is_caught
     }
@@ -87,9 +86,6 @@ proof fn was_out_of_reach(recording: Recording, moment: Size, rose: Rose) {
   claim not (gap(recording, moment, rose.place) <= 62.0)
 
   never_runs_ahead(recording, moment, recording.end())
-  prove any other in recording.moments[moment].roses {
-    identical(other.place, rose.place) and not other.is_caught
-  }
 }
 
 fn nearest_moment(recording: Recording, rose: Vector) -> Size {

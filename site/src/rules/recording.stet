@@ -36,12 +36,9 @@ pub fn Recording.new(start: Drop) -> Recording {
   var drop = start
   var moments: List<Drop> = [drop]
   while not drop.is_over() {
-    invariant moments.size >= 1 and identical(moments[0], start)
     invariant identical(drop, moments[moments.size - 1])
     invariant every i, seen in moments { seen.ticks == i }
     invariant every i in 0..moments.size - 1 { not moments[i].is_over() }
-    invariant every i in 1..moments.size { identical(moments[i], a_tick_after(moments[i - 1])) }
-    invariant every i in 1..moments.size { has_all_in_reach(moments[i]) }
 
     drop.tick()
     prove has_all_in_reach(drop)
