@@ -1,4 +1,4 @@
-import test_tabs { BrowserTab, css, role, wait }
+import test_tabs { BrowserTab, css, open_blank_tab, role, wait }
 import ./audience {
   cue_sheet, has_a_rose_at, has_her_waist_at, listed, perform, rewind, take_a_seat,
 }
@@ -94,6 +94,9 @@ test "the keyboard keeps its place going into a replay and out again" {
   expect tab.is_visible("Play") and listed(tab, selector: ".announcer") == "Twirl!"
   tab.press("r")
   expect tab.is_focused("Replay") and tab.is_visible("Not quite")
+  tab.press("enter")
+  tab.press_in("Back to review", "enter")
+  expect tab.is_focused("Replay")
 }
 
 test "after a jump, the very next frame has her where she was and turned as she was" {
@@ -110,4 +113,33 @@ test "after a jump, the very next frame has her where she was and turned as she 
     wait(20ms)
     expect has_her_waist_at(tab, 600.0, waist + bodice)
   }
+}
+
+test "a finger can work the buttons and drag the slider" {
+  set_time_limit(2m)
+  tab = open_blank_tab()
+  tab.add_touch_screen()
+  tab.visit("/")
+  tab.resize(390, 800)
+  tab.set_frame_rate(5)
+  perform(tab, "Arms Arms", 0)
+  tab.tap("Replay")
+  wait(400ms)
+  box = tab.bounding_box("Moment")
+  tab.finger_down("Moment", box.width * 0.1, box.height / 2.0)
+  tab.finger_move("Moment", box.width, box.height / 2.0)
+  tab.finger_up()
+  expect tab.is_visible("Play") and tab.is_visible("Once more, from the top!")
+  tab.tap("Previous wrap")
+  expect tab.is_visible("Double cartwheel!")
+  tab.tap("Back to review")
+  expect tab.is_visible("Not quite")
+}
+
+test "nothing that's done at random breaks a replay" {
+  set_time_limit(3m)
+  tab = take_a_seat()
+  perform(tab, "Arms Hitch", 30)
+  tab.click("Replay")
+  tab.run_random_steps(20)
 }

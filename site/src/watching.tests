@@ -129,3 +129,19 @@ test "a replay reads just as the drop did, frame for frame" {
 
   expect runs[0].size > 12 and runs[1] == runs[0]
 }
+
+test "the longest drop can be replayed to its end" {
+  set_time_limit(3m)
+  tab = take_a_seat()
+  tab.click(role(:tab, "Act 8, 0 stars"))
+  for _ in 0..19 { tab.press("s") }
+  tab.type("Pull", "70")
+  tab.click("Let go")
+  wait(22s)
+  tab.click("Replay")
+  wait(22s)
+  expect listed(tab, selector: ".announcer") == "Once more, from the top!"
+    and tab.is_visible("Play")
+  tab.click("Previous wrap")
+  expect listed(tab, selector: ".announcer") == "19-fold pause!"
+}
