@@ -117,6 +117,7 @@
 
 @container (width < 22rem) {
   .review { gap: 0.2rem; padding: 0.6rem }
+  .buttons button { padding-inline: 0.5rem }
   .tricks li, .showpieces li { padding-inline: 0.35rem; font-size: 0.75rem }
 }
 
