@@ -152,6 +152,8 @@ pub fn let_go_or_hoist() {
 }
 
 pub fn replay_or_review() {
+  claim Storage.set never called and music_box.play never called
+
   if watching.is_open {
     watching.back_to_review()
   } else if @review is not none and @last_try is some(recording) {

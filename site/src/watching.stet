@@ -1,4 +1,4 @@
-// The replay that's being watched. It's kept apart from show.stet, so it can't change the game.
+// The replay that's being watched. It reads the game in show.stet, and changes none of it.
 import ./music_box
 import ./rules/recording { Recording }
 import ./rules/replay { Replay }
