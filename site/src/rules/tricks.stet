@@ -79,6 +79,41 @@ fn multiple(count: Size) -> Text {
   }
 }
 
+spec fn is_a_run(trick: Trick) -> Bool {
+  trick.wrap is :arms | :knees | :waist and trick.count >= 2
+}
+
+// The trick that the announcer ends on.
+pub fn best(ribbon: Ribbon) -> Trick? {
+  spec done = completed(ribbon)
+  claim (result is none) == every trick in done { not is_a_run(trick) }
+
+  // It's the longest run, and the last of those that tie, which is the lowest in the player's list.
+  claim if result is some(winner) {
+    is_a_run(winner) and any at in 0..done.size {
+      done[at] == winner and every i, rival in done {
+        not is_a_run(rival)
+          or rival.count < winner.count
+          or (rival.count == winner.count and i <= at)
+      }
+    }
+  }
+
+  // She really did all of those turns, one after another, even if a crash left wraps on her.
+  claim if result is some(winner) {
+    any start in 0..=ribbon.came_off.size - winner.count {
+      every i in start..start + winner.count { ribbon.came_off[i] == winner.wrap }
+    }
+  }
+
+  var longest: Trick? = none
+  for trick in completed(ribbon) {
+    if trick.wrap.is_turn and trick.count >= (longest?.count else 2) { longest = trick }
+  }
+
+  longest
+}
+
 // A famous run of moves, which the crowd may ask for.
 pub table Showpiece | title: Str           | moves: List<Wrap> {
   windmill          | "The Windmill"       | [:arms, :arms, :arms]

@@ -69,3 +69,52 @@ test "he names as many pauses as she has held in full, and never one before it's
     expect pauses == ticks_held / 84
   }
 }
+
+fn best_title(moves: [Wrap], millimeters: Int = 9000) -> Text? {
+  best(fallen(moves, millimeters: millimeters)).map(trick => trick.title())
+}
+
+test "the best trick has the most wraps, and the later of two wins a tie" {
+  expect best_title([:waist, :waist, :waist, :arms, :arms]) == "Triple twirl"
+  expect best_title([:arms, :arms, :knees, :knees]) == "Double somersault"
+  expect best_title([:knees, :knees, :hitch, :knees, :knees]) == "Double back somersault"
+}
+
+test "single turns, hitches and slipknots make no best trick, and each ends a run" {
+  expect best_title([]) is none
+  expect best_title([:arms, :knot, :arms, :hitch, :arms, :knees, :arms]) is none
+  expect best_title([:hitch, :hitch, :knot, :knot]) is none
+  expect best_title([:waist, :waist, :hitch, :hitch, :hitch, :knot, :knot]) == "Double twirl"
+}
+
+test "the best trick counts no turn that's still on her" {
+  moves: List<Wrap> = [:knees, :knees, :waist, :waist, :waist]
+  expect best_title(moves, millimeters: 1399) is none
+  expect best_title(moves, millimeters: 2199) == "Double somersault"
+  expect best_title(moves, millimeters: 2599) == "Double twirl"
+  expect best_title(moves, millimeters: 2600) == "Triple twirl"
+}
+
+// Looks for each length of run in turn, from the bottom of the list upward.
+fn best_by_search(list: [Wrap]) -> Trick? {
+  for count in reverse 2..=list.size {
+    for top in reverse 0..=list.size - count {
+      wrap = list[top]
+      if wrap is :hitch | :knot or list[top..top + count].any(other => other != wrap) { continue }
+      return Trick { wrap, count, is_backward: list[..top].count(it => it == :hitch) % 2 == 1 }
+    }
+  }
+
+  none
+}
+
+test "the best trick is the list's longest run, down to where a crash stopped her" (
+  runs: List<(Wrap, u8)>,
+  pull: Pull,
+) {
+  wraps = runs.flat_map(((wrap, count)) => List.filled(count % 4 + 1, wrap))
+  end = Drop(Ribbon.wound_with(2000, wraps), pull).played_out()
+  list = end.ribbon.went_on.reversed()
+  finished = if end.phase == :fallen { end.ribbon.came_off.size } else { list.size }
+  expect best(end.ribbon) == best_by_search(list[..finished])
+}
