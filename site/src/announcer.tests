@@ -1,5 +1,5 @@
 import test_tabs { BoundingBox, BrowserTab, becomes_true, css, open_blank_tab, role, wait }
-import ./audience { are_inside, is_inside, listed, perform, stage, take_a_seat, wind }
+import ./audience { are_inside, cue_sheet, is_inside, listed, perform, stage, take_a_seat, wind }
 
 with test_tabs
 
@@ -44,7 +44,8 @@ test "stopping short is no success, and she can try again as she was" {
   perform(tab, "Arms Arms Waist", -50)
   expect tab.is_visible("She caught 1 of 2 roses, and stopped 2.85 m up, which is too high.")
   expect tab.is_visible("Not quite") and not tab.is_visible("Next act")
-  expect listed(tab, selector: ".announcer") == "Once more, from the top!"
+  expect listed(tab, selector: ".announcer")
+    == "Once more, from the top! But what a double cartwheel!"
   tab.click("Try again")
   expect tab.count(css(".review")) == 0
   expect listed(tab) == "Waist Arms Arms" and tab.is_visible("50° left")
@@ -60,18 +61,86 @@ test "the announcer and the forecast both tell how the drop that's shown has end
   wait(1s)
   expect commentary(tab)[1] == "She'll stop 2.85 m up. Wind more."
   wait(5s)
-  expect commentary(tab) == ["Once more, from the top!", "She stopped 2.85 m up. Wind more."]
+  expect commentary(tab) == [
+    "Once more, from the top! But what a double cartwheel!",
+    "She stopped 2.85 m up. Wind more.",
+  ]
   tab.click("Try again")
   expect commentary(tab) == ["Silence, please…", "She'll stop 2.85 m up. Wind more."]
   for wrap in ["Arms", "Arms", "Waist"] { tab.click(role(:button, wrap)) }
   tab.click("Let go")
   wait(8s)
   expect tab.is_visible(role(:img, "3 of 3 stars"))
-  expect commentary(tab) == ["Voilà!", "She stopped 5 cm above the stage."]
+  expect commentary(tab)
+    == ["Voilà! What a quadruple cartwheel!", "She stopped 5 cm above the stage."]
   perform(tab, "Arms Waist Arms Arms Arms Waist", 0)
-  expect commentary(tab) == ["Once more, from the top!", "She stopped 5 cm above the stage."]
+  expect commentary(tab) == [
+    "Once more, from the top! But what a triple cartwheel!",
+    "She stopped 5 cm above the stage.",
+  ]
   perform(tab, "Arms Arms Arms Arms Arms", 0)
-  expect commentary(tab) == ["Is there a carpenter in the house?", "Too much! She hit the stage."]
+  expect commentary(tab) == [
+    "Is there a carpenter in the house? But what a quadruple cartwheel!",
+    "Too much! She hit the stage.",
+  ]
+}
+
+fn line(tab: BrowserTab) -> Text { listed(tab, selector: ".announcer") }
+
+fn replay_to_the_end(tab: BrowserTab) {
+  tab.click("Replay")
+  tab.press_in("Moment", "end")
+}
+
+test "he ends a win on its best trick, and so does the replay, at its last moment alone" {
+  set_time_limit(2m)
+  tab = take_a_seat()
+  perform(tab, "Waist Arms Arms Arms Arms Waist", -50)
+  expect line(tab) == "Voilà! What a quadruple cartwheel!"
+  expect tab.is_visible(role(:img, "3 of 3 stars"))
+  replay_to_the_end(tab)
+  expect cue_sheet(tab) == "5.90 s: Voilà! What a quadruple cartwheel!"
+  tab.press_in("Moment", "left")
+  expect cue_sheet(tab) == "5.89 s: Twirl!"
+}
+
+test "he ends on the longest run of turns, if there is one, live and in the replay" {
+  set_time_limit(3m)
+  tab = take_a_seat()
+  for (wraps, pull, ending) in [
+    ("Arms ".repeat(5), -50, "Is there a carpenter in the house? But what a quintuple cartwheel!"),
+    ("Arms Arms " + "Waist ".repeat(8), 0, "Once more, from the top! But what an 8-fold twirl!"),
+    ("Arms Arms Waist Waist Waist", 0, "Once more, from the top! But what a triple twirl!"),
+    ("Waist Slipknot Slipknot Waist Hitch Hitch Hitch Knees", 0, "Once more, from the top!"),
+    ("", 0, "Once more, from the top!"),
+  ] {
+    perform(tab, wraps, pull)
+    expect line(tab) == ending
+    replay_to_the_end(tab)
+    expect line(tab) == ending
+  }
+}
+
+test "of two runs that tie, he ends on the one that's lower in the list" {
+  set_time_limit(2m)
+  tab = take_a_seat()
+  tab.click(role(:tab, "Act 8, 0 stars"))
+  perform(tab, "Arms Waist Waist Arms Slipknot Waist Hitch Slipknot Knees Knees", 65)
+  expect line(tab) == "Voilà! What a double back twirl!"
+}
+
+test "after a crash he praises no turn that was still on her" {
+  set_time_limit(3m)
+  tab = take_a_seat()
+  for (wraps, praise) in [
+    // The list's longest run is cut short, is never begun, and is the only run.
+    ("Arms Arms Arms Arms Arms", " But what a quadruple cartwheel!"),
+    ("Waist Waist Waist Arms Arms Knees Knees Arms Arms", " But what a double somersault!"),
+    ("Waist Waist Arms Knees Arms Knees Arms Knees", ""),
+  ] {
+    perform(tab, wraps, 0)
+    expect line(tab) == "Is there a carpenter in the house?{praise}"
+  }
 }
 
 test "with nothing wound there's nothing to name" {

@@ -54,11 +54,13 @@ test "a crash has the last note, and the pause that it cut short is never called
   ]
 
   tab.click("Hit the stage on wrap 6 (Slipknot)")
-  expect cue_sheet(tab) == "3.65 s: Is there a carpenter in the house?"
+  expect cue_sheet(tab)
+    == "3.65 s: Is there a carpenter in the house? But what a quadruple cartwheel!"
   tab.click("Previous wrap")
   expect cue_sheet(tab) == "3.54 s: Somersault!"
   while tab.is_visible("Somersault!") { tab.press_in("Moment", "right") }
-  expect cue_sheet(tab) == "3.65 s: Is there a carpenter in the house?"
+  expect cue_sheet(tab)
+    == "3.65 s: Is there a carpenter in the house? But what a quadruple cartwheel!"
   perform(tab, "Arms Arms Arms Arms Arms", -50)
   tab.click("Replay")
   expect notes(tab)

@@ -155,7 +155,8 @@ test "a crash wins nothing, even with every rose and the showpiece" {
   perform(tab, "Arms Arms Waist Arms Arms Arms Waist", -50)
   expect tab.is_visible("She caught both roses, and hit the stage.")
   expect listed(tab, selector: ".showpiece") == "The Windmill"
-  expect tab.is_visible("Clonk!") and tab.is_visible("Is there a carpenter in the house?")
+  expect tab.is_visible("Clonk!")
+    and tab.is_visible("Is there a carpenter in the house? But what a triple cartwheel!")
   expect listed(tab, selector: ".star") == "☆ ☆ ☆" and not tab.is_visible("Next act")
   tab.reload()
   expect tab.is_visible(role(:tab, "Act 1, 0 stars")) and tab.is_visible("First Steps")
@@ -206,7 +207,8 @@ test "a won encore can be opened again, as it was wound, and played for more sta
   tab = take_a_seat()
   tab.click(role(:tab, "Encore 1, 0 stars"))
   perform(tab, "Arms Knees Hitch Arms Arms Knees", 50)
-  expect tab.is_visible(role(:img, "1 of 3 stars")) and tab.is_visible("Voilà!")
+  expect tab.is_visible(role(:img, "1 of 3 stars"))
+    and tab.is_visible("Voilà! What a double cartwheel!")
   tab.click("Next act")
   tab.reload()
   expect encores_on_offer(tab) == ["Encore 1, 1 star", "Encore 2, 0 stars"]

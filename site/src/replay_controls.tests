@@ -23,7 +23,8 @@ test "going back through a win rewinds wraps, rehangs roses and takes back calls
     expect listed(tab, selector: ".time") == "{time} s"
   }
 
-  expect cue_sheet(tab) == "5.90 s: Voilà!" and tab.count(role(:img, "Earned")) == 3
+  expect cue_sheet(tab) == "5.90 s: Voilà! What a quadruple cartwheel!"
+    and tab.count(role(:img, "Earned")) == 3
   expect roses_hanging(tab) == 0 and tab.is_visible("She stopped 5 cm above the stage.")
   for _ in 0..3 { tab.click("Previous wrap") }
   expect cue_sheet(tab) == "2.83 s: Triple cartwheel! The Windmill!" and roses_hanging(tab) == 1
@@ -53,7 +54,8 @@ test "it plays to the end and pauses, starts over slowly, and gives back the sam
   expect cue_sheet(tab) == "2.89 s: Back twirl! The Second Thought!"
   tab.click("Play")
   wait(7s)
-  expect cue_sheet(tab) == "8.28 s: Voilà!" and tab.count(css(".review")) == 0
+  expect cue_sheet(tab) == "8.28 s: Voilà! What a double back twirl!"
+    and tab.count(css(".review")) == 0
   tab.click("Slow")
   expect tab.attribute("Slow", "aria-pressed") == "true"
   tab.set_frame_rate(20)
@@ -129,7 +131,8 @@ test "a finger can work the buttons and drag the slider" {
   tab.finger_down("Moment", box.width * 0.1, box.height / 2.0)
   tab.finger_move("Moment", box.width, box.height / 2.0)
   tab.finger_up()
-  expect tab.is_visible("Play") and tab.is_visible("Once more, from the top!")
+  expect tab.is_visible("Play")
+    and tab.is_visible("Once more, from the top! But what a double cartwheel!")
   tab.tap("Previous wrap")
   expect tab.is_visible("Double cartwheel!")
   tab.tap("Back to review")

@@ -33,7 +33,7 @@ test "a replayed win records no star" {
   tab.store(:local, "progress", none)
   tab.click("Replay")
   wait(7s)
-  expect cue_sheet(tab) == "5.90 s: Voilà!"
+  expect cue_sheet(tab) == "5.90 s: Voilà! What a quadruple cartwheel!"
   tab.click("Back to review")
   wait(1s)
   expect tab.is_visible("Bravissima!") and tab.stored(:local, "progress") is none

@@ -3,7 +3,7 @@ import ./rules/acts { Routine }
 import ./rules/drop { Drop, Pull, ticks_a_second }
 import ./rules/misses { Miss }
 import ./rules/ribbon { Ribbon }
-import ./rules/tricks { Showpiece }
+import ./rules/tricks { Showpiece, Trick }
 import ./rules/verdict { Landing, Verdict, judge }
 
 pub fn distance(millimeters: Int) -> Text {
@@ -38,36 +38,35 @@ pub fn forecast(landing: Landing, is_over: Bool) -> Text {
 }
 
 pub fn announcement(drop: Drop, request: Showpiece, is_let_go: Bool) -> Text {
-  // While she's in the air he calls what has come off, and at no other time does he name a trick.
+  // While she's in the air he calls what has come off, and before that he names no trick.
   spec is_in_the_air = drop.ticks > 0 and drop.phase is :unrolling | :paused(_) | :settling(_)
   claim if is_in_the_air and not drop.ribbon.came_off.is_empty() {
     tricks.latest_call(drop.ribbon) == result
-  } else {
+  } else if not drop.is_over() {
     [
       "But first, we must wind the ribbon.",
       "Drag her to one side, and let go!",
       "Silence, please…",
       "And she's away!",
-      "Voilà!",
-      "Once more, from the top!",
-      "Is there a carpenter in the house?",
     ].has(result)
   }
 
   // He cheers just when she has earned a star, so he never disagrees with the review.
   spec is_a_win = judge(drop, request) is some(verdict) and verdict.stars() > 0
-  claim (result == "Voilà!") == is_a_win
-  claim if drop.phase == :at_rest and not is_a_win { result == "Once more, from the top!" }
-  claim if drop.phase == :fallen { result == "Is there a carpenter in the house?" }
+  claim result.starts_with("Voilà!") == is_a_win
+
+  // When it's over he adds her best trick, if she has one, and nothing else.
+  spec best = tricks.best(drop.ribbon)
+  spec cheer = if best is some(trick) { " What {with_article(trick)}!" } else { "" }
+  spec comfort = if best is some(trick) { " But what {with_article(trick)}!" } else { "" }
+  claim if is_a_win { result == "Voilà!{cheer}" }
+  claim if drop.phase == :at_rest and not is_a_win { result == "Once more, from the top!{comfort}" }
+  claim if drop.phase == :fallen { result == "Is there a carpenter in the house?{comfort}" }
 
   // At the release he always asks for silence, even with no pull or no wraps.
   claim if is_let_go and drop.ticks == 0 and not drop.is_over() { result == "Silence, please…" }
 
-  if drop.phase == :fallen { return "Is there a carpenter in the house?" }
-  if judge(drop, request) is some(verdict) {
-    return if verdict.is_a_success() { "Voilà!" } else { "Once more, from the top!" }
-  }
-
+  if judge(drop, request) is some(verdict) { return last_word(verdict, tricks.best(drop.ribbon)) }
   if drop.ticks > 0 {
     return tricks.latest_call(drop.ribbon) else "And she's away!"
   }
@@ -76,6 +75,33 @@ pub fn announcement(drop: Drop, request: Showpiece, is_let_go: Bool) -> Text {
   if drop.ribbon.wound() == 0 { return "But first, we must wind the ribbon." }
   if drop.pull == 0 { "Drag her to one side, and let go!" } else { "Silence, please…" }
 }
+
+fn last_word(verdict: Verdict, best: Trick?) -> Text {
+  (line, lead_in) = match verdict.landing {
+    :on_the_stage => ("Is there a carpenter in the house?", "But what")
+    _ if verdict.is_a_success() => ("Voilà!", "What")
+    else => ("Once more, from the top!", "But what")
+  }
+
+  trick = best else return line
+  "{line} {lead_in} {with_article(trick)}!"
+}
+
+// The next count that's spoken with a vowel first is 80, and the ribbon is too short for that.
+fn with_article(trick: Trick) -> Text {
+  article = if trick.count is 8 | 11 | 18 { "an" } else { "a" }
+  "{article} {trick.title().lower_ascii()}"
+}
+
+expect [2, 6, 8, 11, 12, 18].map(count => with_article(Trick {
+  wrap: :waist,
+  count,
+  is_backward: false,
+}))
+  == [
+    "a double twirl", "a 6-fold twirl", "an 8-fold twirl", "an 11-fold twirl", "a 12-fold twirl",
+    "an 18-fold twirl",
+  ]
 
 pub fn headline(verdict: Verdict) -> Text {
   if verdict.landing == :on_the_stage { return "Clonk!" }
