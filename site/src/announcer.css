@@ -1,9 +1,10 @@
 /* The announcer's words are written along the front of the stage. */
 .announcer {
   position: absolute;
-  inset: 92.6% 3% 0.6% 15%;
+  inset: auto 3% 0.6% 15%;
   display: grid;
   place-items: center;
+  min-height: 6.8%;
   padding-inline-end: 9%;
   color: var(--cream);
   font: italic max(2.9cqw, min(0.8125rem, 3.8cqw)) / 1.05 var(--font-heading);
@@ -17,6 +18,13 @@
   font-style: normal;
   font-weight: 700;
   animation: pop 0.22s ease-out;
+}
+
+.long {
+  font-size: max(2.7cqw, min(0.8125rem, 3.8cqw));
+  text-align: center;
+  white-space: normal;
+  text-wrap: balance;
 }
 
 /* The card stays above his words, and to the right of his hat. */
@@ -110,6 +118,18 @@
 
   .announcer { padding: 0 }
   .call { font-size: 1em }
+
+  /* Two rows are taller than the front of the stage, so a long line gets a board of its own. */
+  .long {
+    display: grid;
+    align-items: center;
+    width: 100%;
+    min-height: max(2.4em, 6.2cqw);
+    border: 1px solid var(--gold);
+    border-radius: 4px;
+    background: #1c1430;
+  }
+
   .stars { font-size: 1.25rem }
   .summary, .tricks li, .showpieces li { font-size: 0.8125rem }
   .buttons { margin: 0 }

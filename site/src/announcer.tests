@@ -221,6 +221,44 @@ test "the card doesn't cover the announcer when she stops high" {
   }
 }
 
+// His megaphone ends 175 cm from the left.
+fn expect_readable(tab: BrowserTab, window: BoundingBox) {
+  text = css(".announcer span")
+  (box, frame) = (tab.bounding_box(text), tab.bounding_box(stage()))
+  expect is_inside(box, frame) and is_inside(box, window) and not tab.overflows_horizontally(text)
+  expect is_inside(box, tab.bounding_box(css(".announcer")))
+  expect box.x >= frame.x + 175.0 * frame.width / 1200.0
+  expect not tab.bounding_boxes(css(".review, .release, .replay")).any(other => other.overlaps(box))
+}
+
+test "his whole last line can be read, beside the card and at the end of the replay" {
+  set_time_limit(3m)
+  tab = take_a_seat()
+  (wraps, pull, ending) = each(
+    ("Arms ".repeat(5), -50, "Is there a carpenter in the house? But what a quintuple cartwheel!"),
+    ("Waist Arms Arms Arms Arms Waist", -50, "Voilà! What a quadruple cartwheel!"),
+    // These are the longest line of all, and the longest under a low card.
+    (
+      "Arms Arms Knees Knees Knees Knees Hitch Arms",
+      0,
+      "Is there a carpenter in the house? But what a quadruple back somersault!",
+    ),
+    ("Knees Knees Hitch", 0, "Once more, from the top! But what a double back somersault!"),
+  )
+
+  perform(tab, wraps, pull)
+  for is_replay in [false, true] {
+    if is_replay { replay_to_the_end(tab) }
+    for (width, height) in [(1280, 800), (390, 800), (320, 640)] {
+      tab.resize(width, height)
+      tab.scroll_by(stage(), 0.0, -2000.0)
+      wait(1s)
+      expect line(tab) == ending and tab.is_visible(css(".review")) != is_replay
+      expect_readable(tab, BoundingBox { x: 0.0, y: 0.0, width: F64(width), height: F64(height) })
+    }
+  }
+}
+
 // Only the list of tricks may scroll, and the card says so just when it does.
 fn expect_nothing_hidden(tab: BrowserTab) {
   card = tab.bounding_box(css(".review"))
