@@ -83,31 +83,47 @@ spec fn is_a_run(trick: Trick) -> Bool {
   trick.wrap is :arms | :knees | :waist and trick.count >= 2
 }
 
-// The trick that the announcer ends on.
-pub fn best(ribbon: Ribbon) -> Trick? {
-  spec done = completed(ribbon)
-  claim (result is none) == every trick in done { not is_a_run(trick) }
-
-  // It's the longest run, and the last of those that tie, which is the lowest in the player's list.
-  claim if result is some(winner) {
-    is_a_run(winner) and any at in 0..done.size {
-      done[at] == winner and every i, rival in done {
-        not is_a_run(rival)
-          or rival.count < winner.count
-          or (rival.count == winner.count and i <= at)
-      }
+// It's the longest run, and the last of those that tie, which is the lowest in the player's list.
+spec fn is_the_best(winner: Trick, tricks: [Trick]) -> Bool {
+  is_a_run(winner) and any at in 0..tricks.size {
+    tricks[at] == winner and every i, rival in tricks {
+      not is_a_run(rival) or rival.count < winner.count or (rival.count == winner.count and i <= at)
     }
   }
+}
+
+spec fn begins_at(start: Int, trick: Trick, wraps: [Wrap]) -> Bool {
+  0 <= start <= wraps.size - trick.count
+    and every i in start..start + trick.count { wraps[i] == trick.wrap }
+}
+
+proof fn follows_those_before(tricks: [Trick], at: Int) {
+  require 0 <= at < tricks.size
+  claim begins_at(spelled_out(tricks[..at]).size, tricks[at], spelled_out(tricks))
+
+  spec run = range_list(0, tricks[at].count).map(_ => tricks[at].wrap)
+  prove spelled_out(tricks) == spelled_out(tricks[..at]) + run + spelled_out(tricks[at + 1..])
+}
+
+// The trick that the announcer ends on.
+pub fn best(ribbon: Ribbon) -> Trick? {
+  claim (result is none) == every trick in completed(ribbon) { not is_a_run(trick) }
+  claim if result is some(winner) { is_the_best(winner, completed(ribbon)) }
 
   // She really did all of those turns, one after another, even if a crash left wraps on her.
   claim if result is some(winner) {
-    any start in 0..=ribbon.came_off.size - winner.count {
-      every i in start..start + winner.count { ribbon.came_off[i] == winner.wrap }
-    }
+    any start: Int { begins_at(start, winner, ribbon.came_off) }
   }
 
+  done = completed(ribbon)
   var longest: Trick? = none
-  for trick in completed(ribbon) {
+  for at, trick in done {
+    invariant if longest is some(leader) {
+      is_the_best(leader, done[..at])
+        and any start: Int { begins_at(start, leader, ribbon.came_off) }
+    }
+
+    proof follows_those_before(done, at)
     if trick.wrap.is_turn and trick.count >= (longest?.count else 2) { longest = trick }
   }
 
