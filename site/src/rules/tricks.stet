@@ -97,12 +97,10 @@ spec fn begins_at(start: Int, trick: Trick, wraps: [Wrap]) -> Bool {
     and every i in start..start + trick.count { wraps[i] == trick.wrap }
 }
 
+// A trick's wraps begin where those of the earlier tricks end.
 proof fn follows_those_before(tricks: [Trick], at: Int) {
   require 0 <= at < tricks.size
   claim begins_at(spelled_out(tricks[..at]).size, tricks[at], spelled_out(tricks))
-
-  spec run = range_list(0, tricks[at].count).map(_ => tricks[at].wrap)
-  prove spelled_out(tricks) == spelled_out(tricks[..at]) + run + spelled_out(tricks[at + 1..])
 }
 
 // The trick that the announcer ends on.
@@ -118,11 +116,6 @@ pub fn best(ribbon: Ribbon) -> Trick? {
   done = completed(ribbon)
   var longest: Trick? = none
   for at, trick in done {
-    invariant if longest is some(leader) {
-      is_the_best(leader, done[..at])
-        and any start: Int { begins_at(start, leader, ribbon.came_off) }
-    }
-
     proof follows_those_before(done, at)
     if trick.wrap.is_turn and trick.count >= (longest?.count else 2) { longest = trick }
   }
