@@ -193,6 +193,8 @@ test "on a phone, the finale's review doesn't hide its eighth trick or its showp
     "Double back twirl", "Back cartwheel", "The Second Thought",
   ]
 
+  // The card grows as it opens, so it can't be measured until it's still.
+  wait(1s)
   expect shows_every_trick(tab) or tab.is_visible(css(".more"))
 }
 
