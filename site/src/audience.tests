@@ -1,11 +1,22 @@
 // What the page's tests share.
-import test_tabs { BoundingBox, BrowserTab, TestColor, becomes_true, css, open_tab, role }
+import test_tabs {
+  BoundingBox, BrowserTab, TestColor, becomes_true, css, open_blank_tab, open_tab, role,
+}
 
 pub fn stage() -> Text { role(:img, "The stage") }
 
 // Few frames make a drop quick to test, and don't change where she goes.
 pub fn take_a_seat() -> BrowserTab {
   tab = open_tab("/")
+  tab.set_frame_rate(5)
+  tab
+}
+
+pub fn touch_screen(width: Int, height: Int) -> BrowserTab {
+  tab = open_blank_tab()
+  tab.add_touch_screen()
+  tab.visit("/")
+  tab.resize(width, height)
   tab.set_frame_rate(5)
   tab
 }
