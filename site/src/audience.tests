@@ -51,6 +51,10 @@ pub fn listed(tab: BrowserTab, selector: Str = ".cue b") -> Text {
   tab.texts(css(selector)).join(" ")
 }
 
+pub fn all_that_is_saved(tab: BrowserTab) -> List<(Text, Text?)> {
+  tab.stored_keys(:local).sorted().map(key => (key, tab.stored(:local, key)))
+}
+
 pub const laptop = BoundingBox { x: 0.0, y: 0.0, width: 1280.0, height: 800.0 }
 pub const phone = BoundingBox { x: 0.0, y: 0.0, width: 390.0, height: 800.0 }
 

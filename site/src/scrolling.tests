@@ -1,6 +1,6 @@
 // A touch that scrolls the page does nothing else.
 import test_tabs { BrowserTab, css, role, wait }
-import ./audience { cue_sheet, listed, perform, rewind, touch_screen, wind }
+import ./audience { all_that_is_saved, cue_sheet, listed, perform, rewind, touch_screen, wind }
 
 with test_tabs
 
@@ -69,4 +69,58 @@ test "a sideways drag or a tap still works Pull" {
   expect tab.is_visible("70° left") and tab.value("Pull") == "-70"
   tab.reload()
   expect tab.is_visible("70° left")
+}
+
+type Occasion = waiting | falling | reviewing | paused | playing
+
+// The whole page fits this window, so nothing moves, though the browser still takes a swipe for a
+// scroll.
+fn seat_for(occasion: Occasion) -> BrowserTab {
+  tab = touch_screen(1280, 800)
+  tab.type("Pull", "-50")
+  if occasion != :waiting { tab.click("Let go") }
+  wait(if occasion == :falling { 1s } else { 5s })
+  if occasion is :paused | :playing { tab.click("Replay") }
+  wait(1s)
+  if occasion == :paused { tab.click("Pause") }
+  tab
+}
+
+// A finger lands on each match, and goes through these points, measured from there.
+fn expect_only_scrolls(tab: BrowserTab, selector: Str, swipe: [(F64, F64)]) {
+  (shown, saved) = (tab.screen(), all_that_is_saved(tab))
+  page = css("html")
+  for box in tab.bounding_boxes(css(selector)) {
+    (x, y) = (box.x + box.width * 0.85, box.y + box.height / 2.0)
+    tab.finger_down(page, x, y)
+    for (right, down) in swipe {
+      tab.finger_move(page, x + right, y + down)
+      expect tab.screen() == shown
+    }
+
+    tab.finger_up()
+    expect tab.screen() == shown
+  }
+
+  expect all_that_is_saved(tab) == saved
+}
+
+// The close-up and a wrap's handle keep a finger to themselves, so no scroll starts on them.
+test "a scroll does nothing else, whichever control it starts on" {
+  set_time_limit(5m)
+  tab = seat_for(each(Occasion.reviewing, Occasion.playing))
+  controls = "button:not([aria-label^=Move]), input, label, summary, .cue b, .stage"
+  expect_only_scrolls(tab, controls, [(0.0, -30.0)])
+}
+
+test "what can be dragged isn't moved by a scroll, even one that slants or begins sideways" {
+  set_time_limit(5m)
+  tab = seat_for(each(Occasion.all))
+  swipes: List<List<(F64, F64)>> = [
+    [(12.0, 0.0), (12.0, -80.0)],
+    [(-64.0, -64.0)],
+    [(0.0, 40.0), (-90.0, 40.0)],
+  ]
+
+  for swipe in swipes { expect_only_scrolls(tab, "input, .stage", swipe) }
 }

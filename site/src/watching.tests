@@ -1,11 +1,7 @@
 import test_tabs { BrowserTab, css, role, wait }
-import ./audience { cue_sheet, listed, perform, point_at, rewind, take_a_seat, wind }
+import ./audience { all_that_is_saved, cue_sheet, listed, perform, point_at, rewind, take_a_seat, wind }
 
 with test_tabs
-
-fn all_that_is_saved(tab: BrowserTab) -> List<(Text, Text?)> {
-  tab.stored_keys(:local).sorted().map(key => (key, tab.stored(:local, key)))
-}
 
 test "watching saves nothing and leaves Undo on offer, and Undo ends it" {
   set_time_limit(2m)
