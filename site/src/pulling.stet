@@ -6,6 +6,9 @@ import ./show
 // A press that moves fewer pixels than this is a slip, and doesn't let her go.
 const least_drag = 6.0
 
+// The browser lets a finger go up to this many pixels before it decides whether to scroll.
+pub const scroll_slop = 16.0
+
 data Grip { pointer: Int, start: Vector, is_pulling: Bool = false }
 
 var grip: Grip? = none
@@ -24,6 +27,11 @@ pub fn press(event: PointerEvent) {
 
 pub fn drag(event: PointerEvent) {
   held = @grip else return
+  may_yet_scroll = event.touch and at(event.x, event.y).distance_to(held.start) <= scroll_slop
+  if held.is_pulling or not may_yet_scroll { follow(held, event) }
+}
+
+fn follow(held: Grip, event: PointerEvent) {
   pointer = at(event.x, event.y)
   if held.pointer != event.id { return }
   if not held.is_pulling and not begins_a_pull(pointer - held.start, event.touch) { return }
@@ -41,7 +49,11 @@ expect begins_a_pull(at(0.0, 6.0), false) and not begins_a_pull(at(5.0, 0.0), fa
 expect begins_a_pull(at(-9.0, 8.0), true) and not begins_a_pull(at(8.0, -9.0), true)
 
 pub fn release(event: PointerEvent) {
-  if @grip?.pointer != some(event.id) { return }
+  held = @grip else return
+  if held.pointer != event.id { return }
+
+  // A finger that lifts didn't scroll, so even a short drag counts.
+  if not held.is_pulling { follow(held, event) }
   if @is_pulling { show.let_go() }
   @grip = none
 }

@@ -5,8 +5,6 @@
   gap: 0.75rem;
 }
 
-input { flex: 1; min-width: 0 }
-
 .angle {
   width: 6em;
   color: var(--muted-foreground);

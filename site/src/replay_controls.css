@@ -14,8 +14,6 @@
   button { width: 4.5rem }
 }
 
-input { flex: 1; min-width: 0 }
-
 .time {
   min-width: 3.4em;
   color: var(--cream);

@@ -1,11 +1,10 @@
 // The controls under the stage, for moving about in a replay.
 import ./rules/replay { Replay }
+import ./slider { Slider }
 import ./watching { steer }
 import ./words
 
 pub view ReplayControls(replay: Replay) {
-  live moment: Int = replay.moment
-
   <section class="replay" aria-label="Replay controls">
     <div class="timeline">
       <button
@@ -16,15 +15,14 @@ pub view ReplayControls(replay: Replay) {
         if replay.is_playing { "Pause" } else { "Play" }
       </button>
       <label for="moment">"Moment"</label>
-      <input
+      <Slider
         id="moment"
-        type="range"
         min="0"
         max={replay.recording.end()}
         aria-valuetext={words.time(replay.moment)}
-        value={@moment}
-        on.pointerdown={steer(it => it.pause())}
-        on.input={steer(it => it.pause_at(value))}
+        position={replay.moment}
+        on.grab={steer(it => it.pause())}
+        on.slide={steer(it => it.pause_at(value))}
       />
       <span class="time">{words.time(replay.moment)}</span>
     </div>

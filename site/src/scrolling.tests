@@ -1,6 +1,8 @@
 // A touch that scrolls the page does nothing else.
 import test_tabs { BrowserTab, css, role, wait }
-import ./audience { all_that_is_saved, cue_sheet, listed, perform, rewind, touch_screen, wind }
+import ./audience {
+  all_that_is_saved, cue_sheet, listed, perform, rewind, stage, touch_screen, wind,
+}
 
 with test_tabs
 
@@ -30,6 +32,7 @@ test "a swipe up from Pull doesn't cost her a winning drop" {
   expect listed(tab, selector: ".announcer") == "Voilà! What a quadruple cartwheel!"
   expect tab.is_visible(role(:img, "3 of 3 stars")) and tab.value("Pull") == "-50"
   tab.reload()
+  tab.click(role(:tab, "Act 1, 3 stars"))
   expect tab.is_visible("50° left")
 }
 
@@ -69,6 +72,36 @@ test "a sideways drag or a tap still works Pull" {
   expect tab.is_visible("70° left") and tab.value("Pull") == "-70"
   tab.reload()
   expect tab.is_visible("70° left")
+}
+
+test "a tap or a press on Moment pauses it, even on the thumb, and the mouse can drag it" {
+  set_time_limit(2m)
+  tab = touch_screen(390, 800)
+  perform(tab, "Arms Arms", 0)
+  rewind(tab)
+  box = tab.bounding_box("Moment")
+  tab.click("Play")
+  tab.finger_down("Moment", 1.0, box.height / 2.0)
+  tab.finger_up()
+  expect tab.is_visible("Play") and tab.value("Moment") == "0"
+  tab.click("Play")
+  tab.point_at("Moment", 1.0, box.height / 2.0)
+  tab.pointer_down()
+  expect tab.is_visible("Play") and tab.value("Moment") == "0"
+  tab.point_at("Moment", box.width, box.height / 2.0)
+  expect tab.attribute("Moment", "max") == tab.value("Moment")
+  tab.pointer_up()
+  tab.finger_down("Moment", 1.0, box.height / 2.0)
+  tab.finger_up()
+  expect tab.value("Moment") == "0"
+}
+
+test "a finger's drag on the stage lets her go, even if it's too short to have scrolled" {
+  tab = touch_screen(390, 800)
+  tab.finger_down(stage(), 250.0, 150.0)
+  tab.finger_move(stage(), 258.0, 150.0)
+  tab.finger_up()
+  expect tab.is_visible("Hoist her up") and not tab.is_visible("Straight down")
 }
 
 type Occasion = waiting | falling | reviewing | paused | playing
@@ -117,6 +150,7 @@ test "what can be dragged isn't moved by a scroll, even one that slants or begin
   set_time_limit(5m)
   tab = seat_for(each(Occasion.all))
   swipes: List<List<(F64, F64)>> = [
+    [(8.0, 0.0), (8.0, -80.0)],
     [(12.0, 0.0), (12.0, -80.0)],
     [(-64.0, -64.0)],
     [(0.0, 40.0), (-90.0, 40.0)],

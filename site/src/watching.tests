@@ -1,5 +1,7 @@
 import test_tabs { BrowserTab, css, role, wait }
-import ./audience { all_that_is_saved, cue_sheet, listed, perform, point_at, rewind, take_a_seat, wind }
+import ./audience {
+  all_that_is_saved, cue_sheet, listed, perform, point_at, rewind, take_a_seat, wind,
+}
 
 with test_tabs
 
