@@ -58,6 +58,8 @@ pub fn all_that_is_saved(tab: BrowserTab) -> List<(Text, Text?)> {
 pub const laptop = BoundingBox { x: 0.0, y: 0.0, width: 1280.0, height: 800.0 }
 pub const phone = BoundingBox { x: 0.0, y: 0.0, width: 390.0, height: 800.0 }
 
+pub fn page_top(tab: BrowserTab) -> F64 { tab.bounding_box(css("html")).y }
+
 // Boxes are measured in fractions of a pixel, and scrolled in whole ones.
 pub fn is_inside(box: BoundingBox, frame: BoundingBox) -> Bool {
   box.x > frame.x - 1.0

@@ -1,5 +1,5 @@
-import test_tabs { BrowserTab, css, wait }
-import ./audience { cue_sheet, take_a_seat }
+import test_tabs { BrowserTab, css, role, wait }
+import ./audience { all_that_is_saved, cue_sheet, page_top, perform, take_a_seat }
 
 with test_tabs
 
@@ -27,4 +27,65 @@ test "a double click on Replay plays the replay, and keeps the card and the pull
   expect tab.screen() == card and tab.is_visible("50° left")
   tab.reload()
   expect tab.is_visible("50° left")
+}
+
+type Hand = mouse | slipping_mouse | finger
+
+// These are pixels from the window's top left corner.
+fn click_at(tab: BrowserTab, hand: Hand, x: F64, y: F64, slip: F64 = 0.0) {
+  (page, down_the_page) = (css("html"), y - page_top(tab))
+  if hand == :finger {
+    tab.finger_down(page, x + slip, down_the_page + slip)
+    tab.finger_up()
+  } else {
+    tab.point_at(page, x, down_the_page)
+    tab.pointer_down()
+    if hand == :slipping_mouse { tab.point_at(page, x + slip, down_the_page) }
+    tab.pointer_up()
+  }
+}
+
+fn expect_one_click_only(tab: BrowserTab, hand: Hand, button: Str) {
+  wait(1s)
+  tab.hover(button)
+  box = tab.bounding_box(button)
+  (x, y) = (box.x + box.width / 2.0, box.y + box.height / 2.0)
+  click_at(tab, hand, x, y)
+  expect tab.count(button) == 0
+  state = (tab.screen(), all_that_is_saved(tab), tab.texts(css("button:focus")))
+  click_at(tab, hand, x, y, slip: 7.0)
+  expect (tab.screen(), all_that_is_saved(tab), tab.texts(css("button:focus"))) == state
+}
+
+test "a second click adds nothing to one on the card's buttons, or on the way back to them" {
+  set_time_limit(5m)
+  tab = take_a_seat()
+  (width, height) = each((1280, 800), (1440, 900), (390, 800), (844, 390))
+  tab.resize(width, height)
+  for hand in Hand.all {
+    // The card is at the foot of the stage when she stops high.
+    perform(tab, "", -50)
+    for button in ["Replay", "Back to review", "Try again"] {
+      expect_one_click_only(tab, hand, button)
+    }
+
+    perform(tab, "Waist Arms Arms Arms Arms Waist", -50)
+    for button in ["Replay", "Back to review", "Next act"] {
+      expect_one_click_only(tab, hand, button)
+    }
+
+    tab.click(role(:tab, "Act 1, 3 stars"))
+  }
+}
+
+test "a click in the same place a second later is the player's own" {
+  set_time_limit(2m)
+  tab = take_a_seat()
+  perform(tab, "", -50)
+  wait(1s)
+  tab.click("Replay")
+  wait(1s)
+  tab.pointer_down()
+  tab.pointer_up()
+  expect tab.count("Moment") == 0 and not tab.is_visible("50° left")
 }

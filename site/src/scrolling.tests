@@ -1,14 +1,12 @@
 // A touch that scrolls the page does nothing else.
 import test_tabs { BrowserTab, css, role, wait }
 import ./audience {
-  all_that_is_saved, cue_sheet, listed, perform, rewind, stage, touch_screen, wind,
+  all_that_is_saved, cue_sheet, listed, page_top, perform, rewind, stage, touch_screen, wind,
 }
 
 with test_tabs
 
 const three_stars = "Waist Arms Arms Arms Arms Waist"
-
-fn page_top(tab: BrowserTab) -> F64 { tab.bounding_box(css("html")).y }
 
 fn swipe_up_from(tab: BrowserTab, slider: Str) {
   tab.scroll_by(slider, 0.0, -2000.0)
