@@ -1,6 +1,7 @@
 // What the announcer says during a drop, and the card that sums it up.
 import browser
 import icons { Icon }
+import ./double_click
 import ./rules/tricks
 import ./rules/verdict { Stars, Verdict }
 import ./show
@@ -39,7 +40,7 @@ pub view Review(verdict: Verdict) {
         for piece in @pieces key piece { <li class="showpiece">{piece.title}</li> }
       </ul>
     }
-    <div class="buttons">
+    <div class="buttons" on.click={double_click.absorb_after(event)}>
       <button class.primary={not verdict.is_a_success()} on.click={show.hoist()}>
         "Try again"
       </button>

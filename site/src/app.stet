@@ -1,3 +1,4 @@
+import ./double_click { Shield }
 import ./help { HelpButton }
 import ./keys
 import ./music_box { SoundButton }
@@ -29,5 +30,6 @@ view Page() {
       if watching.replay is some(replay) { <Notes replay={replay}/> }
     </div>
     <Winding/>
+    <Shield/>
   </main>
 }

@@ -1,4 +1,5 @@
 // The controls under the stage, for moving about in a replay.
+import ./double_click
 import ./rules/replay { Replay }
 import ./slider { Slider }
 import ./watching { steer }
@@ -32,7 +33,15 @@ pub view ReplayControls(replay: Replay) {
       </button>
       <button on.click={steer(it => it.previous_wrap())}>"Previous wrap"</button>
       <button on.click={steer(it => it.next_wrap())}>"Next wrap"</button>
-      <button class="back" on.click={watching.back_to_review()}>"Back to review"</button>
+      <button
+        class="back"
+        on.click={
+          double_click.absorb_after(event)
+          watching.back_to_review()
+        }
+      >
+        "Back to review"
+      </button>
     </div>
   </section>
 }
