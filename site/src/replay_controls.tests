@@ -1,6 +1,7 @@
-import test_tabs { BrowserTab, css, open_blank_tab, role, wait }
+import test_tabs { BoundingBox, BrowserTab, css, open_blank_tab, role, wait }
 import ./audience {
-  cue_sheet, has_a_rose_at, has_her_waist_at, listed, perform, rewind, take_a_seat,
+  cue_sheet, has_a_rose_at, has_her_waist_at, is_inside, listed, perform, rewind, stage,
+  take_a_seat, touch_screen,
 }
 
 with test_tabs
@@ -145,4 +146,30 @@ test "nothing that's done at random breaks a replay" {
   perform(tab, "Arms Hitch", 30)
   tab.click("Replay")
   tab.run_random_steps(20)
+}
+
+fn expect_the_stage_in_view(tab: BrowserTab, width: Int, height: Int) {
+  frame = tab.bounding_box(stage())
+  expect is_inside(frame, BoundingBox { x: 0.0, y: 0.0, width: F64(width), height: F64(height) })
+  expect not tab.bounding_boxes(css(".release, .replay, .notes")).any(box => box.overlaps(frame))
+}
+
+test "on a phone that's held sideways, the whole stage is in view all through a replay" {
+  set_time_limit(2m)
+  (width, height) = each((844, 390), (800, 360), (932, 430))
+  tab = touch_screen(width, height)
+  perform(tab, "Waist Arms Arms Arms Waist", -50)
+  wait(1s)
+  tab.tap("Replay")
+  for _ in 0..7 {
+    expect_the_stage_in_view(tab, width, height)
+    wait(1s)
+  }
+
+  expect listed(tab, selector: ".time") == "5.18 s"
+  for control in ["Play", "Slow", "Moment", "Previous wrap", "Next wrap", "Back to review"] {
+    tab.tap(control)
+  }
+
+  expect tab.is_visible(css(".review"))
 }
