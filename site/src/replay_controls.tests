@@ -173,3 +173,23 @@ test "on a phone that's held sideways, the whole stage is in view all through a 
 
   expect tab.is_visible(css(".review"))
 }
+
+test "a replay opens with the whole stage in view, on any screen and however it was scrolled" {
+  set_time_limit(5m)
+  tab = touch_screen(390, 800)
+  tab.click(role(:tab, "Act 8, 0 stars"))
+  perform(tab, "Arms Arms Knees Knees Waist Hitch Waist Knees", -45)
+  width = each(240, 320, 568, 700, 1024, 1280)
+  for height in [260, 360, 480, 640, 720, 1024] {
+    tab.resize(width, height)
+    for scrolled in [-4000.0, 4000.0] {
+      tab.scroll_by(css(".release"), 0.0, scrolled)
+      wait(400ms)
+      tab.press("r")
+      wait(400ms)
+      expect_the_stage_in_view(tab, width, height)
+      expect tab.is_focused("Pause")
+      tab.press("r")
+    }
+  }
+}
