@@ -51,10 +51,10 @@ main > .winding { contain: size; min-height: 36rem }
 .house { display: grid; grid-template-columns: 100%; align-content: center; gap: 0.5rem }
 .theater { container-type: inline-size; display: grid; grid-template-columns: 100%; gap: 0.75rem }
 
-/* The stage gives way to a replay's controls and notes. */
+/* The stage gives way to a replay's controls and notes, and is never taller than the window. */
 .replaying > .stage {
   justify-self: center;
-  width: min(100%, max(20rem, (100dvh - 19rem) * 1200 / 1080));
+  width: min(100%, max(20rem, (100dvh - 19rem) * 1200 / 1080), (100dvh - 0.5rem) * 1200 / 1080);
 }
 
 .bill { display: grid; align-content: start; gap: 1rem }

@@ -6,6 +6,9 @@ import ./watching { steer }
 import ./words
 
 pub view ReplayControls(replay: Replay) {
+  // The browser scrolls to "Pause" as it takes the focus. If both don't fit, the stage comes first.
+  task show_the_stage { Window.scroll_into_view("stage") }
+
   <section class="replay" aria-label="Replay controls">
     <div class="timeline">
       <button

@@ -4,6 +4,7 @@
   aspect-ratio: 1200 / 1080;
   border-radius: 6px;
   overflow: hidden;
+  scroll-margin-block: 2px;
   box-shadow: 0 0 1.5rem rgb(0 0 0 / 0.6);
 }
 

@@ -22,7 +22,7 @@ import ./watching
 var pixel_ratio = 1.0
 
 pub view Stage() {
-  <div class="stage">
+  <div id="stage" class="stage">
     <canvas
       key={"{show.act.scene.name} {@pixel_ratio}"}
       aria-hidden="true"
