@@ -327,3 +327,23 @@ test "each of 18 tricks can be reached on a phone, by touch and by keyboard" {
 
   expect seen.size == 18
 }
+
+fn solid_stars(tab: BrowserTab, selector: Str) -> Size {
+  listed(tab, selector: selector).split_text("★").list().size - 1
+}
+
+test "with no colors to go by, every place that shows stars has just those that she earned" {
+  set_time_limit(2m)
+  tab = take_a_seat()
+  for stars, wraps in [
+    "Arms",
+    "Arms Knees Arms Waist Arms Knees",
+    "Arms Arms Arms Arms Waist",
+    "Waist Arms Arms Arms Arms Waist",
+  ] {
+    perform(tab, wraps, -50)
+    places = [".review", ".goals", "[role=tablist]"]
+    expect places.map(place => solid_stars(tab, place)) == [stars, stars, stars]
+    expect solid_stars(tab, "body") == stars * places.size
+  }
+}
