@@ -53,14 +53,7 @@
   h2 { color: #b3122a; font-size: 1.75rem; line-height: 1 }
 }
 
-.stars {
-  color: #ddcfb2;
-  font-size: 1.75rem;
-  line-height: 1;
-
-  .earned { color: #cf8f0a }
-}
-
+.stars { color: #cf8f0a; font-size: 1.75rem; line-height: 1 }
 .summary { font-size: 0.9375rem; line-height: 1.35 }
 
 .tricks, .showpieces {

@@ -77,6 +77,10 @@ view Tricks() {
 
 view StarRow(stars: Stars) {
   <p class="stars" role="img" aria-label="{stars} of 3 stars">
-    for star in 1..=3 { <span class.earned={star <= stars}>"★"</span> }
+    for star in 1..=3 {
+      <span>
+        if star <= stars { "★" } else { "☆" }
+      </span>
+    }
   </p>
 }
