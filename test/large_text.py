@@ -74,3 +74,31 @@ with open_tab(font_size=24) as tab:
         ]
         faults = faults_of_the_review_and_replay(tab)
         assert not faults, f"at {size}: {faults}"
+
+# These are the emptiest card, the one with the most tricks, a win, and the most showpieces when she
+# stops high and when she doesn't.
+ROUTINES = [
+    ("", 0),
+    ("Hitch Slipknot " * 12, 0),
+    ("Waist Arms Arms Arms Arms Waist", -50),
+    ("Waist Slipknot Waist Hitch Slipknot Knees", 20),
+    ("Knees Hitch Knees Waist Hitch Slipknot Knees Waist Slipknot Waist Waist Waist Waist", 40),
+]
+SCREENS = [(320, 640), (360, 740), (412, 915), (480, 800), (768, 1024), (1280, 800)]
+NO_ANIMATIONS = {"name": "prefers-reduced-motion", "value": "reduce"}
+
+for font_size in [16, 20, 24]:
+    with open_tab(font_size) as tab:
+        tab.call("Emulation.setTouchEmulationEnabled", enabled=True)
+        tab.call("Emulation.setEmulatedMedia", features=[NO_ANIMATIONS])
+        tab.visit()
+        for wraps, pull in ROUTINES:
+            tab.perform(wraps, pull)
+            tab.press("r")
+            for size in SCREENS:
+                tab.resize(*size)
+                tab.run("document.querySelector('.stage').scrollIntoView()")
+                tab.press("r")
+                tab.wait_for(".review")
+                faults = faults_of_the_review_and_replay(tab)
+                assert not faults, f"with a font of {font_size}, at {size}, for {wraps}: {faults}"
