@@ -49,7 +49,14 @@ main {
 main > .winding { contain: size; min-height: 36rem }
 
 .house { display: grid; grid-template-columns: 100%; align-content: center; gap: 0.5rem }
-.theater { container-type: inline-size; display: grid; grid-template-columns: 100%; gap: 0.75rem }
+
+.theater {
+  position: relative;
+  container-type: inline-size;
+  display: grid;
+  grid-template-columns: 100%;
+  gap: 0.75rem;
+}
 
 /* The stage gives way to a replay's controls and notes, and is never taller than the window. */
 .replaying > .stage {
@@ -103,7 +110,8 @@ h1 {
     background: var(--darkness);
   }
 
-  @media (height < 44rem) {
-    .theater { position: static }
+  /* Here it would leave them no room. */
+  @media (height < 44rem) or (width < 20rem) {
+    .theater { position: relative }
   }
 }

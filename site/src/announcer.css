@@ -27,9 +27,10 @@
   text-wrap: balance;
 }
 
-/* The card stays above his words, and to the right of his hat. */
+/* The card lies over the stage, above his words and to the right of his hat. */
 .review {
   position: absolute;
+  grid-area: 1 / 1 / 2 / 2;
   inset: 8% 0 auto;
   display: flex;
   flex-direction: column;
@@ -132,6 +133,33 @@
   .review { gap: 0.2rem; padding: 0.6rem }
   .buttons button { padding-inline: 0.5rem }
   .tricks li, .showpieces li { padding-inline: 0.35rem; font-size: 0.75rem }
+}
+
+/* The stage doesn't grow with the text. Once it's too small to hold the card, that goes below it. */
+@container (width < 18.5rem) {
+  .review {
+    position: relative;
+    grid-area: auto;
+    width: 100%;
+    max-height: none;
+    animation: none;
+
+    /* This leaves room for the line about scrolling, which comes once the tricks are measured. */
+    scroll-margin-bottom: 2rem;
+
+    &, &.low { inset: auto }
+    header { flex-wrap: wrap; justify-content: center; gap: 0.2rem 0.5rem }
+  }
+
+  .tricks { max-height: 3.5rem }
+
+  .buttons {
+    flex-wrap: wrap;
+    gap: 0.3rem;
+    width: 100%;
+
+    button { flex: auto }
+  }
 }
 
 @keyframes pop {

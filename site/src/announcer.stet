@@ -1,6 +1,7 @@
 // What the announcer says during a drop, and the card that sums it up.
 import browser
 import icons { Icon }
+import page
 import ./double_click
 import ./rules/tricks
 import ./rules/verdict { Stars, Verdict }
@@ -27,8 +28,17 @@ pub view Announcer() {
 pub view Review(verdict: Verdict) {
   live pieces = tricks.showpieces(show.drop.ribbon)
 
+  // A card that's below the stage may open off the screen. Someone who has scrolled past the stage
+  // is left where they are.
+  task come_into_view {
+    await next_draw()
+    (stage, card) = (page.rect("#stage") else return, page.rect("#review") else return)
+    foot = stage.y + stage.height
+    if 0.0 < foot <= card.y { Window.scroll_into_view("review") }
+  }
+
   // The card keeps out of her way.
-  <section class="review" class.low={show.drop.place().y < 520.0} aria-label="Review">
+  <section id="review" class="review" class.low={show.drop.place().y < 520.0} aria-label="Review">
     <header>
       <h2>{words.headline(verdict)}</h2>
       if verdict.is_a_success() { <StarRow stars={verdict.stars()}/> }

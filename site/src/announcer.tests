@@ -1,5 +1,7 @@
-import test_tabs { BoundingBox, BrowserTab, becomes_true, css, open_blank_tab, role, wait }
-import ./audience { are_inside, cue_sheet, is_inside, listed, perform, stage, take_a_seat, wind }
+import test_tabs { BoundingBox, BrowserTab, becomes_true, css, role, wait }
+import ./audience {
+  are_inside, cue_sheet, is_inside, listed, perform, stage, take_a_seat, touch_screen, wind,
+}
 
 with test_tabs
 
@@ -170,11 +172,7 @@ test "a pause that a crash cuts short isn't named" {
 }
 
 fn the_finale_on_a_phone() -> BrowserTab {
-  tab = open_blank_tab()
-  tab.add_touch_screen()
-  tab.visit("/")
-  tab.resize(390, 800)
-  tab.set_frame_rate(5)
+  tab = touch_screen(390, 800)
   tab.click(role(:tab, "Act 8, 0 stars"))
   tab
 }
@@ -326,6 +324,19 @@ test "each of 18 tricks can be reached on a phone, by touch and by keyboard" {
   }
 
   expect seen.size == 18
+}
+
+// This is as many letters across as a phone with large text.
+test "a card that opens below the stage doesn't move the list that's being read" {
+  set_time_limit(2m)
+  tab = touch_screen(240, 490)
+  tab.click("Let go")
+  tab.scroll_by(stage(), 0.0, 600.0)
+  wait(1s)
+  before = tab.bounding_box(css(".wraps")).y
+  wait(5s)
+  expect not tab.bounding_box(css(".review")).overlaps(tab.bounding_box(stage()))
+  expect tab.bounding_box(css(".wraps")).y.is_near(before, 1.0)
 }
 
 fn solid_stars(tab: BrowserTab, selector: Str) -> Size {

@@ -1,3 +1,4 @@
+import ./announcer { Review }
 import ./double_click { Shield }
 import ./help { HelpButton }
 import ./keys
@@ -6,6 +7,7 @@ import ./notes { Notes }
 import ./playbill { Placard, Playbill }
 import ./release { Release }
 import ./replay_controls { ReplayControls }
+import ./show
 import ./stage { Stage }
 import ./watching
 import ./winding { Winding }
@@ -24,6 +26,7 @@ view Page() {
     <div class="house">
       <div class="theater" class.replaying={watching.is_open}>
         <Stage/>
+        if show.review is some(verdict) { <Review verdict={verdict}/> }
         <Release/>
         if watching.replay is some(replay) { <ReplayControls replay={replay}/> }
       </div>

@@ -32,6 +32,6 @@ button {
 }
 
 /* This is the height of the stage and its controls, under which the notes scroll. */
-@media (width < 42rem) and (height >= 44rem) {
+@media (20rem <= width < 42rem) and (height >= 44rem) {
   .notes, button { scroll-margin-top: calc(min(90vw, 29rem) + 10rem) }
 }

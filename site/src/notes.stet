@@ -9,7 +9,7 @@ pub view Notes(replay: Replay) {
 
   // Where the stage stays in view, the page may have been scrolled so that it hides the notes.
   task come_into_view {
-    if Window.matches_media("(width < 42rem) and (height >= 44rem)") {
+    if Window.matches_media("(20rem <= width < 42rem) and (height >= 44rem)") {
       Window.scroll_into_view("notes")
     }
   }

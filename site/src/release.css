@@ -1,6 +1,7 @@
 .release {
   position: relative;
   display: flex;
+  flex-wrap: wrap;
   align-items: center;
   gap: 0.75rem;
 }
@@ -15,6 +16,7 @@
 
 button {
   width: 8.5rem;
+  margin-inline-start: auto;
   height: 2.75rem;
   font: 600 1.125rem var(--font-heading);
   white-space: nowrap;

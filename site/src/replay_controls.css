@@ -8,6 +8,7 @@
 .timeline {
   position: relative;
   display: flex;
+  flex-wrap: wrap;
   align-items: center;
   gap: 0.75rem;
 

@@ -1,7 +1,7 @@
 // The stage is three canvases, one over another, so that only the middle one has to be painted on
 // every frame.
 import browser
-import ./announcer { Announcer, Review }
+import ./announcer { Announcer }
 import ./motion/acrobat { Acrobat }
 import ./motion/petals { Petals }
 import ./paint/chalk { paint_last_try, paint_shortfall }
@@ -41,7 +41,6 @@ pub view Stage() {
     <canvas key={"{@pixel_ratio}"} aria-hidden="true" on.mount={keep_proscenium(element)}></canvas>
     if show.is_waiting { <Shortfalls/> } else if watching.is_open { <RoseNumbers/> }
     <Announcer/>
-    if show.review is some(verdict) { <Review verdict={verdict}/> }
   </div>
 }
 
