@@ -1,5 +1,7 @@
 # Reviews
 
+The five bugs below have since been fixed, and README.md has the owner's answers to the questions.
+
 ## 2027-01-09, at 302288a
 
 One bug was found. Everything was tried on the built page, in Chromium alone, and touch was emulated.
