@@ -1,5 +1,5 @@
-import test_tabs { BrowserTab, open_blank_tab, role, wait }
-import ./audience { has_her_waist_at, paint_at, point_at, stage, take_a_seat, wind }
+import test_tabs { BrowserTab, role, wait }
+import ./audience { has_her_waist_at, paint_at, point_at, stage, take_a_seat, touch_screen, wind }
 
 with test_tabs
 
@@ -94,11 +94,7 @@ test "a rose is ringed only if the chalk line reaches it" {
 
 test "scrolling a phone with a finger on the stage doesn't cost her a winning drop" {
   set_time_limit(2m)
-  tab = open_blank_tab()
-  tab.add_touch_screen()
-  tab.visit("/")
-  tab.resize(390, 800)
-  tab.set_frame_rate(5)
+  tab = touch_screen(390, 800)
   wind(tab, "Arms Waist Arms Arms Arms Waist")
   tab.type("Pull", "-50")
   tab.click("Let go")

@@ -1,4 +1,4 @@
-import test_tabs { BoundingBox, BrowserTab, css, open_blank_tab, role, wait }
+import test_tabs { BoundingBox, BrowserTab, css, role, wait }
 import ./audience {
   cue_sheet, has_a_rose_at, has_her_waist_at, is_inside, listed, perform, rewind, stage,
   take_a_seat, touch_screen,
@@ -120,11 +120,7 @@ test "after a jump, the very next frame has her where she was and turned as she 
 
 test "a finger can work the buttons and drag the slider" {
   set_time_limit(2m)
-  tab = open_blank_tab()
-  tab.add_touch_screen()
-  tab.visit("/")
-  tab.resize(390, 800)
-  tab.set_frame_rate(5)
+  tab = touch_screen(390, 800)
   perform(tab, "Arms Arms", 0)
   tab.tap("Replay")
   wait(400ms)
