@@ -54,7 +54,14 @@
   h2 { color: #b3122a; font-size: 1.75rem; line-height: 1 }
 }
 
-.stars { color: #cf8f0a; font-size: 1.75rem; line-height: 1 }
+.stars {
+  color: #a08f6c;
+  font-size: 1.75rem;
+  line-height: 1;
+
+  .earned { color: #cf8f0a }
+}
+
 .summary { font-size: 0.9375rem; line-height: 1.35 }
 
 .tricks, .showpieces {

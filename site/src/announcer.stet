@@ -88,7 +88,7 @@ view Tricks() {
 view StarRow(stars: Stars) {
   <p class="stars" role="img" aria-label="{stars} of 3 stars">
     for star in 1..=3 {
-      <span>
+      <span class.earned={star <= stars}>
         if star <= stars { "★" } else { "☆" }
       </span>
     }
