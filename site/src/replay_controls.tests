@@ -163,8 +163,11 @@ test "on a phone that's held sideways, the whole stage is in view all through a 
   }
 
   expect listed(tab, selector: ".time") == "5.18 s"
-  for control in ["Play", "Slow", "Moment", "Previous wrap", "Next wrap", "Back to review"] {
+  for control in ["Moment", "Previous wrap", "Next wrap", "Slow", "Play", "Back to review"] {
+    before = tab.screen()
     tab.tap(control)
+    expect tab.screen() != before
+    wait(1s)
   }
 
   expect tab.is_visible(css(".review"))
