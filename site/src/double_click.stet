@@ -1,8 +1,9 @@
 // A button that goes away when it's clicked leaves something else under the pointer. This keeps the
-// rest of a double click from reaching that.
+// rest of a double click from reaching that. Stet does so by itself for another button, but not for
+// a slider or a canvas.
 import browser
 
-// This is the longest that most systems allow between the two clicks.
+// Most systems come set to allow this long between the two clicks.
 const usual_gap = 500ms
 
 // The click on such a button, until another series of clicks begins.

@@ -16,8 +16,8 @@
 
 button {
   width: 8.5rem;
-  margin-inline-start: auto;
   height: 2.75rem;
+  margin-inline-start: auto;
   font: 600 1.125rem var(--font-heading);
   white-space: nowrap;
 }
