@@ -1,6 +1,7 @@
 import test_tabs { BrowserTab, css, open_blank_tab, role, wait }
 import ./audience {
-  are_inside, has_a_rose_at, has_her_waist_at, paint_at, phone, stage, take_a_seat, wind,
+  are_inside, close_up, has_a_rose_at, has_her_waist_at, has_ribbon_at, paint_at, phone, stage,
+  take_a_seat, wind,
 }
 
 with test_tabs
@@ -14,10 +15,7 @@ test "the roses are painted where the act has them" {
 
 // Looks at her upper arm, given how far down the stage her waist is.
 fn has_ribbon_on_her_arm(tab: BrowserTab, waist: F64) -> Bool {
-  [-42.0, -39.0, -36.0].any(up => {
-    color = paint_at(tab, 572.0, waist + up)
-    color.a > 200 and color.r > color.g + 90
-  })
+  [-42.0, -39.0, -36.0].any(up => has_ribbon_at(tab, 572.0, waist + up))
 }
 
 test "she falls to just above the stage, takes the roses with her, and leaves a trail" {
@@ -77,7 +75,7 @@ test "once the window has been left, no canvas takes the mouse to be still press
   tab = take_a_seat()
   before = tab.screen()
   expect tab.count(css("canvas[role=img]")) == 2
-  canvas = each(stage(), role(:img, "A close-up of the acrobat"))
+  canvas = each(stage(), close_up())
   box = tab.bounding_box(canvas)
   for sweeps in [0, 3] {
     tab.point_at(canvas, box.width * 0.1, box.height / 2.0)

@@ -3,8 +3,6 @@ import test_tabs {
   BoundingBox, BrowserTab, TestColor, becomes_true, css, open_blank_tab, open_tab, role,
 }
 
-pub fn stage() -> Text { role(:img, "The stage") }
-
 // Few frames make a drop quick to test, and don't change where she goes.
 pub fn take_a_seat() -> BrowserTab {
   tab = open_tab("/")
@@ -72,23 +70,62 @@ pub fn are_inside(tab: BrowserTab, target: Str, frame: BoundingBox) -> Bool {
   tab.bounding_boxes(target).all(box => is_inside(box, frame))
 }
 
-// The rest take a place in the theater's own centimeters.
-pub fn point_at(tab: BrowserTab, x: F64, y: F64) {
-  scale = tab.bounding_box(stage()).width / 1200.0
-  tab.point_at(stage(), x * scale, y * scale)
+// A place on a canvas is in its own centimeters. On the close-up it's measured from her waist.
+pub table Canvas | label: Str                  | width: F64 | left: F64 | top: F64 {
+  stage          | "The stage"                 | 1200.0     | 0.0       | 0.0
+  close_up       | "A close-up of the acrobat" | 190.0      | -95.0     | -125.0
 }
 
-pub fn paint_at(tab: BrowserTab, x: F64, y: F64) -> TestColor {
-  scale = tab.bounding_box(stage()).width / 1200.0
-  tab.color_at(stage(), x * scale, y * scale)
+pub fn stage() -> Text { role(:img, Canvas.stage.label) }
+pub fn close_up() -> Text { role(:img, Canvas.close_up.label) }
+
+// The canvas as a target, and the place in the screen's pixels from its corner.
+fn locate(tab: BrowserTab, canvas: Canvas, x: F64, y: F64) -> (Text, F64, F64) {
+  target = role(:img, canvas.label)
+  scale = tab.bounding_box(target).width / canvas.width
+  (target, (x - canvas.left) * scale, (y - canvas.top) * scale)
+}
+
+pub fn point_at(tab: BrowserTab, x: F64, y: F64, canvas: Canvas = :stage) {
+  (target, across, down) = locate(tab, canvas, x, y)
+  tab.point_at(target, across, down)
+}
+
+pub fn touch_at(tab: BrowserTab, x: F64, y: F64, canvas: Canvas = :stage, finger: Int = 1) {
+  (target, across, down) = locate(tab, canvas, x, y)
+  tab.finger_down(target, across, down, finger: finger)
+}
+
+pub fn slide_finger_to(tab: BrowserTab, x: F64, y: F64) {
+  (target, across, down) = locate(tab, :stage, x, y)
+  tab.finger_move(target, across, down)
+}
+
+// Takes hold of her where she waits in Act I, and leaves the mouse's button down.
+pub fn drag_her_to(tab: BrowserTab, x: F64, y: F64) {
+  point_at(tab, 600.0, 310.0)
+  tab.pointer_down()
+  point_at(tab, x, y)
+}
+
+pub fn paint_at(tab: BrowserTab, x: F64, y: F64, canvas: Canvas = :stage) -> TestColor {
+  (target, across, down) = locate(tab, canvas, x, y)
+  tab.color_at(target, across, down)
 }
 
 // Her bodice is the only solid teal that moves.
+pub fn has_her_bodice_at(tab: BrowserTab, x: F64, y: F64, canvas: Canvas = :stage) -> Bool {
+  color = paint_at(tab, x, y, canvas: canvas)
+  color.a == 255 and color.g > color.r + 40
+}
+
 pub fn has_her_waist_at(tab: BrowserTab, x: F64, y: F64) -> Bool {
-  [-12.0, -6.0, 0.0, 6.0, 12.0].any(aside => {
-    color = paint_at(tab, x + aside, y - 22.0)
-    color.a == 255 and color.g > color.r + 40
-  })
+  [-12.0, -6.0, 0.0, 6.0, 12.0].any(aside => has_her_bodice_at(tab, x + aside, y - 22.0))
+}
+
+pub fn has_ribbon_at(tab: BrowserTab, x: F64, y: F64, canvas: Canvas = :stage) -> Bool {
+  color = paint_at(tab, x, y, canvas: canvas)
+  color.a > 200 and color.r > color.g + 90
 }
 
 pub fn has_a_rose_at(tab: BrowserTab, x: F64, y: F64) -> Bool {

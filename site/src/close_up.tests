@@ -1,27 +1,13 @@
-import test_tabs { BrowserTab, role, wait }
-import ./audience { listed, perform, take_a_seat, wind }
+import test_tabs { BrowserTab, wait }
+import ./audience { has_her_bodice_at, has_ribbon_at, listed, perform, point_at, take_a_seat, wind }
 
 with test_tabs
-
-fn close_up() -> Text { role(:img, "A close-up of the acrobat") }
-
-// These take a place that's measured from her waist.
-fn point_at(tab: BrowserTab, x: F64, y: F64) {
-  scale = tab.bounding_box(close_up()).width / 190.0
-  tab.point_at(close_up(), (95.0 + x) * scale, (125.0 + y) * scale)
-}
-
-fn has_ribbon_at(tab: BrowserTab, x: F64, y: F64) -> Bool {
-  scale = tab.bounding_box(close_up()).width / 190.0
-  color = tab.color_at(close_up(), (95.0 + x) * scale, (125.0 + y) * scale)
-  color.a > 200 and color.r > color.g + 90
-}
 
 test "a tap winds the part that's tapped" {
   tab = take_a_seat()
   wind(tab, "")
   for y in [-39.0, 45.0, 0.0] {
-    point_at(tab, 3.0, y)
+    point_at(tab, 3.0, y, canvas: :close_up)
     tab.pointer_down()
     tab.pointer_up()
   }
@@ -32,15 +18,15 @@ test "a tap winds the part that's tapped" {
 test "each time round her is one wrap, and letting go adds no more" {
   tab = take_a_seat()
   wind(tab, "")
-  point_at(tab, -50.0, 0.0)
+  point_at(tab, -50.0, 0.0, canvas: :close_up)
   tab.pointer_down()
   for (x, y) in [(50.0, 0.0), (-50.0, 0.0), (50.0, 0.0), (-50.0, 45.0), (50.0, 45.0)] {
-    point_at(tab, x, y)
+    point_at(tab, x, y, canvas: :close_up)
   }
 
   tab.pointer_up()
-  point_at(tab, -50.0, 0.0)
-  point_at(tab, 50.0, 0.0)
+  point_at(tab, -50.0, 0.0, canvas: :close_up)
+  point_at(tab, 50.0, 0.0, canvas: :close_up)
   expect listed(tab) == "Knees Waist Waist"
 }
 
@@ -48,39 +34,37 @@ test "the ribbon is painted on the parts that are wound" {
   tab = take_a_seat()
   wind(tab, "Knees Knees Knees")
   wait(2s)
-  expect has_ribbon_at(tab, 8.0, 42.0) and not has_ribbon_at(tab, 48.0, -39.0)
+  expect has_ribbon_at(tab, 8.0, 42.0, canvas: :close_up)
+    and not has_ribbon_at(tab, 48.0, -39.0, canvas: :close_up)
   wind(tab, "Arms Arms Arms")
   wait(2s)
-  expect not has_ribbon_at(tab, 8.0, 42.0) and has_ribbon_at(tab, 48.0, -39.0)
+  expect not has_ribbon_at(tab, 8.0, 42.0, canvas: :close_up)
+    and has_ribbon_at(tab, 48.0, -39.0, canvas: :close_up)
 }
 
 test "the ribbon is gone from her once it has come off" {
   tab = take_a_seat()
   wind(tab, "Knees Knees Knees")
   wait(2s)
-  expect has_ribbon_at(tab, -6.0, 42.0)
+  expect has_ribbon_at(tab, -6.0, 42.0, canvas: :close_up)
   perform(tab, "Knees Knees Knees", 0)
-  expect not has_ribbon_at(tab, -6.0, 42.0)
+  expect not has_ribbon_at(tab, -6.0, 42.0, canvas: :close_up)
 }
 
 test "a press that's left behind in another window winds nothing" {
   tab = take_a_seat()
   wind(tab, "")
-  point_at(tab, -50.0, 0.0)
+  point_at(tab, -50.0, 0.0, canvas: :close_up)
   tab.pointer_down()
   tab.hide()
   tab.show()
-  point_at(tab, 50.0, 0.0)
+  point_at(tab, 50.0, 0.0, canvas: :close_up)
   expect listed(tab) == ""
 }
 
-// Her bodice is the only teal there. It's below the middle when she sits in a heap.
+// Her bodice is below the middle when she sits in a heap.
 fn is_sitting_upright(tab: BrowserTab) -> Bool {
-  scale = tab.bounding_box(close_up()).width / 190.0
-  [-6.0, 0.0, 6.0].any(aside => {
-    color = tab.color_at(close_up(), (95.0 + aside) * scale, (125.0 + 42.0) * scale)
-    color.a == 255 and color.g > color.r + 40
-  })
+  [-6.0, 0.0, 6.0].any(aside => has_her_bodice_at(tab, aside, 42.0, canvas: :close_up))
 }
 
 test "after a crash in the middle of a turn, she sits upright as she does on the stage" {

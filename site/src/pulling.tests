@@ -1,18 +1,15 @@
 import test_tabs { BrowserTab, role, wait }
-import ./audience { has_her_waist_at, paint_at, point_at, stage, take_a_seat, touch_screen, wind }
+import ./audience {
+  drag_her_to, has_her_waist_at, paint_at, point_at, slide_finger_to, stage, take_a_seat, touch_at,
+  touch_screen, wind,
+}
 
 with test_tabs
-
-fn drag_to(tab: BrowserTab, x: F64, y: F64) {
-  point_at(tab, 600.0, 310.0)
-  tab.pointer_down()
-  point_at(tab, x, y)
-}
 
 test "she follows the pointer, no further than 70 degrees, and falls when it's let go" {
   tab = take_a_seat()
   wind(tab, "Arms Arms")
-  drag_to(tab, 1150.0, 100.0)
+  drag_her_to(tab, 1150.0, 100.0)
   expect tab.is_visible("70° right")
   point_at(tab, 300.0, 390.0)
   wait(1s)
@@ -24,7 +21,7 @@ test "she follows the pointer, no further than 70 degrees, and falls when it's l
 
 test "a click on the stage doesn't drop her" {
   tab = take_a_seat()
-  drag_to(tab, 603.0, 310.0)
+  drag_her_to(tab, 603.0, 310.0)
   tab.pointer_up()
   expect tab.is_visible("Let go") and tab.is_visible("Straight down")
 }
@@ -32,7 +29,7 @@ test "a click on the stage doesn't drop her" {
 test "Escape puts her back, and letting go afterward does nothing" {
   tab = take_a_seat()
   tab.type("Pull", "20")
-  drag_to(tab, 300.0, 390.0)
+  drag_her_to(tab, 300.0, 390.0)
   tab.press("escape")
   tab.pointer_up()
   expect tab.is_visible("Let go") and tab.is_visible("20° right")
@@ -40,9 +37,8 @@ test "Escape puts her back, and letting go afterward does nothing" {
 
 test "a second finger is ignored, and a touch that's interrupted puts her back" {
   tab = take_a_seat()
-  scale = tab.bounding_box(stage()).width / 1200.0
-  tab.finger_down(stage(), 600.0 * scale, 390.0 * scale)
-  tab.finger_move(stage(), 900.0 * scale, 390.0 * scale)
+  touch_at(tab, 600.0, 390.0)
+  slide_finger_to(tab, 900.0, 390.0)
   tab.finger_down(stage(), 200.0, 300.0, finger: 2)
   tab.finger_move(stage(), 100.0, 300.0, finger: 2)
   tab.finger_up(finger: 2)
@@ -109,7 +105,7 @@ test "scrolling a phone with a finger on the stage doesn't cost her a winning dr
 test "Escape doesn't give one act the pull of another" {
   tab = take_a_seat()
   tab.type("Pull", "20")
-  drag_to(tab, 300.0, 390.0)
+  drag_her_to(tab, 300.0, 390.0)
   tab.press_in(role(:tab, "Act 1, 0 stars"), "right")
   tab.press("escape")
   expect tab.is_visible("The Slow Waltz") and tab.is_visible("Straight down")

@@ -1,6 +1,6 @@
 import random
 import test_tabs { BrowserTab, open_blank_tab, role, wait }
-import ./audience { listed, take_a_seat }
+import ./audience { drag_her_to, listed, take_a_seat }
 
 with test_tabs
 
@@ -112,9 +112,7 @@ test "a drop that a drag has interrupted doesn't go on if another tab has rewoun
   set_time_limit(2m)
   (first, second) = (take_a_seat(), take_a_seat())
   first.click("Let go")
-  audience.point_at(first, 600.0, 310.0)
-  first.pointer_down()
-  audience.point_at(first, 300.0, 390.0)
+  drag_her_to(first, 300.0, 390.0)
   second.press("k")
   wait(400ms)
   expect first.is_visible("45° left")

@@ -1,6 +1,6 @@
 import test_tabs { BrowserTab, css, role, wait }
 import ./audience {
-  all_that_is_saved, cue_sheet, listed, perform, point_at, rewind, take_a_seat, wind,
+  all_that_is_saved, cue_sheet, drag_her_to, listed, perform, rewind, take_a_seat, wind,
 }
 
 with test_tabs
@@ -37,13 +37,6 @@ test "a replayed win records no star" {
   expect tab.is_visible("Bravissima!") and tab.stored(:local, "progress") is none
 }
 
-fn start_a_drag(tab: BrowserTab) {
-  point_at(tab, 600.0, 310.0)
-  tab.pointer_down()
-  point_at(tab, 900.0, 390.0)
-  expect tab.is_visible("45° right")
-}
-
 test "a drag that's called off leaves a replay as it was, paused or playing" {
   set_time_limit(2m)
   tab = take_a_seat()
@@ -53,7 +46,8 @@ test "a drag that's called off leaves a replay as it was, paused or playing" {
   for is_playing in [false, true] {
     if is_playing { tab.click("Play") }
     before = tab.screen()
-    start_a_drag(tab)
+    drag_her_to(tab, 900.0, 390.0)
+    expect tab.is_visible("45° right")
     wait(1s)
     tab.press("escape")
     tab.pointer_up()
@@ -95,7 +89,8 @@ test "whatever hoists her ends the replay" {
       :removal => tab.click("Remove wrap 1")
       :unwinding => tab.click("Unwind all")
       :drag => {
-        start_a_drag(tab)
+        drag_her_to(tab, 900.0, 390.0)
+        expect tab.is_visible("45° right")
         tab.pointer_up()
       }
       :another_act => tab.click(role(:tab, "Act 2, 0 stars"))
