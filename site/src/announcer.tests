@@ -1,6 +1,8 @@
 import test_tabs { BoundingBox, BrowserTab, becomes_true, css, role, wait }
 import ./audience {
-  are_inside, cue_sheet, is_inside, listed, perform, stage, take_a_seat, touch_screen, wind,
+  announcement, are_inside, choose_act, finale_win, is_inside, listed, perform, quadruple_win,
+  replay_to_the_end, stage, start_a_drop, take_a_seat, time_and_announcement, touch_screen,
+  triple_win, wind, window_of,
 }
 
 with test_tabs
@@ -14,7 +16,7 @@ test "the announcer names each trick once it's complete, in the reverse of the w
   var calls = List<Text>()
   for _ in 0..40 {
     wait(100ms)
-    call = listed(tab, selector: ".announcer")
+    call = announcement(tab)
     if calls.last() != call { calls.push(call) }
   }
 
@@ -26,7 +28,7 @@ test "the announcer names each trick once it's complete, in the reverse of the w
 
 test "a perfect drop gets three stars" {
   tab = take_a_seat()
-  perform(tab, "Arms Waist Arms Arms Arms Waist", -50)
+  perform(tab, triple_win, -50)
   expect tab.is_visible("Bravissima!") and tab.is_visible(role(:img, "3 of 3 stars"))
   expect tab.is_visible("She caught both roses, and stopped 5 cm above the stage.")
   expect tab.texts(css(".review li"))
@@ -46,8 +48,7 @@ test "stopping short is no success, and she can try again as she was" {
   perform(tab, "Arms Arms Waist", -50)
   expect tab.is_visible("She caught 1 of 2 roses, and stopped 2.85 m up, which is too high.")
   expect tab.is_visible("Not quite") and not tab.is_visible("Next act")
-  expect listed(tab, selector: ".announcer")
-    == "Once more, from the top! But what a double cartwheel!"
+  expect announcement(tab) == "Once more, from the top! But what a double cartwheel!"
   tab.click("Try again")
   expect tab.count(css(".review")) == 0
   expect listed(tab) == "Waist Arms Arms" and tab.is_visible("50° left")
@@ -75,7 +76,7 @@ test "the announcer and the forecast both tell how the drop that's shown has end
   expect tab.is_visible(role(:img, "3 of 3 stars"))
   expect commentary(tab)
     == ["Voilà! What a quadruple cartwheel!", "She stopped 5 cm above the stage."]
-  perform(tab, "Arms Waist Arms Arms Arms Waist", 0)
+  perform(tab, triple_win, 0)
   expect commentary(tab) == [
     "Once more, from the top! But what a triple cartwheel!",
     "She stopped 5 cm above the stage.",
@@ -87,23 +88,16 @@ test "the announcer and the forecast both tell how the drop that's shown has end
   ]
 }
 
-fn line(tab: BrowserTab) -> Text { listed(tab, selector: ".announcer") }
-
-fn replay_to_the_end(tab: BrowserTab) {
-  tab.click("Replay")
-  tab.press_in("Moment", "end")
-}
-
 test "he ends a win on its best trick, and so does the replay, at its last moment alone" {
   set_time_limit(2m)
   tab = take_a_seat()
-  perform(tab, "Waist Arms Arms Arms Arms Waist", -50)
-  expect line(tab) == "Voilà! What a quadruple cartwheel!"
+  perform(tab, quadruple_win, -50)
+  expect announcement(tab) == "Voilà! What a quadruple cartwheel!"
   expect tab.is_visible(role(:img, "3 of 3 stars"))
   replay_to_the_end(tab)
-  expect cue_sheet(tab) == "5.90 s: Voilà! What a quadruple cartwheel!"
+  expect time_and_announcement(tab) == "5.90 s: Voilà! What a quadruple cartwheel!"
   tab.press_in("Moment", "left")
-  expect cue_sheet(tab) == "5.89 s: Twirl!"
+  expect time_and_announcement(tab) == "5.89 s: Twirl!"
 }
 
 test "he ends on the longest run of turns, if there is one, live and in the replay" {
@@ -117,18 +111,18 @@ test "he ends on the longest run of turns, if there is one, live and in the repl
     ("", 0, "Once more, from the top!"),
   ] {
     perform(tab, wraps, pull)
-    expect line(tab) == ending
+    expect announcement(tab) == ending
     replay_to_the_end(tab)
-    expect line(tab) == ending
+    expect announcement(tab) == ending
   }
 }
 
 test "of two runs that tie, he ends on the one that's lower in the list" {
   set_time_limit(2m)
   tab = take_a_seat()
-  tab.click(role(:tab, "Act 8, 0 stars"))
-  perform(tab, "Arms Waist Waist Arms Slipknot Waist Hitch Slipknot Knees Knees", 65)
-  expect line(tab) == "Voilà! What a double back twirl!"
+  choose_act(tab, 8)
+  perform(tab, finale_win, 65)
+  expect announcement(tab) == "Voilà! What a double back twirl!"
 }
 
 test "after a crash he praises no turn that was still on her" {
@@ -141,7 +135,7 @@ test "after a crash he praises no turn that was still on her" {
     ("Waist Waist Arms Knees Arms Knees Arms Knees", ""),
   ] {
     perform(tab, wraps, 0)
-    expect line(tab) == "Is there a carpenter in the house?{praise}"
+    expect announcement(tab) == "Is there a carpenter in the house?{praise}"
   }
 }
 
@@ -153,7 +147,7 @@ test "with nothing wound there's nothing to name" {
 
 test "a screen that stalls slows her down, and she misses nothing" {
   tab = take_a_seat()
-  wind(tab, "Arms Waist Arms Arms Arms Waist")
+  wind(tab, triple_win)
   tab.type("Pull", "-50")
   tab.set_frame_rate(1)
   tab.click("Let go")
@@ -173,7 +167,7 @@ test "a pause that a crash cuts short isn't named" {
 
 fn the_finale_on_a_phone() -> BrowserTab {
   tab = touch_screen(390, 800)
-  tab.click(role(:tab, "Act 8, 0 stars"))
+  choose_act(tab, 8)
   tab
 }
 
@@ -184,7 +178,7 @@ fn shows_every_trick(tab: BrowserTab) -> Bool {
 test "on a phone, the finale's review doesn't hide its eighth trick or its showpiece" {
   set_time_limit(2m)
   tab = the_finale_on_a_phone()
-  perform(tab, "Arms Waist Waist Arms Slipknot Waist Hitch Slipknot Knees Knees", 65)
+  perform(tab, finale_win, 65)
   expect tab.is_visible(role(:img, "3 of 3 stars")) and tab.is_visible("Next act")
   expect tab.texts(css(".review li")) == [
     "Double somersault", "Pause", "Reversal", "Back twirl", "Pause", "Back cartwheel",
@@ -236,7 +230,7 @@ test "his whole last line can be read, beside the card and at the end of the rep
   tab = take_a_seat()
   (wraps, pull, ending) = each(
     ("Arms ".repeat(5), -50, "Is there a carpenter in the house? But what a quintuple cartwheel!"),
-    ("Waist Arms Arms Arms Arms Waist", -50, "Voilà! What a quadruple cartwheel!"),
+    (quadruple_win, -50, "Voilà! What a quadruple cartwheel!"),
     // These are the longest line of all, and the longest under a low card.
     (
       "Arms Arms Knees Knees Knees Knees Hitch Arms",
@@ -253,8 +247,8 @@ test "his whole last line can be read, beside the card and at the end of the rep
       tab.resize(width, height)
       tab.scroll_by(stage(), 0.0, -2000.0)
       wait(1s)
-      expect line(tab) == ending and tab.is_visible(css(".review")) != is_replay
-      expect_readable(tab, BoundingBox { x: 0.0, y: 0.0, width: F64(width), height: F64(height) })
+      expect announcement(tab) == ending and tab.is_visible(css(".review")) != is_replay
+      expect_readable(tab, window_of(width, height))
     }
   }
 }
@@ -274,7 +268,7 @@ test "whatever she does, and on any screen, the review hides nothing without say
   tab = the_finale_on_a_phone()
   (wraps, pull) = each(
     ("", 0),
-    ("Arms Waist Waist Arms Slipknot Waist Hitch Slipknot Knees Knees", 65),
+    (finale_win, 65),
     // These have the most tricks, the most showpieces, and the longest cards when she stops high.
     ("Hitch Slipknot ".repeat(12), 0),
     ("Waist Slipknot Waist Waist Waist Waist Hitch Slipknot Knees Hitch Knees Knees Knees", 40),
@@ -282,9 +276,7 @@ test "whatever she does, and on any screen, the review hides nothing without say
     ("Hitch Slipknot Hitch Waist Slipknot Waist Hitch Slipknot", 20),
   )
 
-  wind(tab, wraps)
-  tab.type("Pull", "{pull}")
-  tab.click("Let go")
+  start_a_drop(tab, wraps, pull)
   expect becomes_true(30s, () => tab.is_visible(css(".review")))
   for (width, height) in [
     (390, 800), (320, 640), (1280, 800), (844, 390), (820, 1100), (390, 800),
@@ -350,7 +342,7 @@ test "with no colors to go by, every place that shows stars has just those that 
     "Arms",
     "Arms Knees Arms Waist Arms Knees",
     "Arms Arms Arms Arms Waist",
-    "Waist Arms Arms Arms Arms Waist",
+    quadruple_win,
   ] {
     perform(tab, wraps, -50)
     places = [".review", ".goals", "[role=tablist]"]

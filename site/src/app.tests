@@ -1,7 +1,7 @@
-import test_tabs { BrowserTab, css, open_blank_tab, role, wait }
+import test_tabs { BrowserTab, css, wait }
 import ./audience {
-  are_inside, close_up, has_a_rose_at, has_her_waist_at, has_ribbon_at, paint_at, phone, stage,
-  take_a_seat, wind,
+  are_inside, choose_act, close_up, has_a_rose_at, has_her_waist_at, has_ribbon_at, paint_at, phone,
+  stage, take_a_seat, triple_win, wind,
 }
 
 with test_tabs
@@ -20,7 +20,7 @@ fn has_ribbon_on_her_arm(tab: BrowserTab, waist: F64) -> Bool {
 
 test "she falls to just above the stage, takes the roses with her, and leaves a trail" {
   tab = take_a_seat()
-  wind(tab, "Arms Waist Arms Arms Arms Waist")
+  wind(tab, triple_win)
   wait(2s)
   expect has_ribbon_on_her_arm(tab, 310.0)
   tab.type("Pull", "-50")
@@ -49,13 +49,10 @@ test "it fits a phone, a tablet and a small laptop" {
 
 test "a phone's first screen has the act's title and showpiece, and all that's needed to play it" {
   set_time_limit(2m)
-  tab = open_blank_tab()
-  if each(true, false) { tab.add_touch_screen() }
-  tab.visit("/")
+  tab = take_a_seat(has_touch: each(true, false))
   tab.resize(390, 800)
-  tab.set_frame_rate(5)
   for act in 1..=8 {
-    tab.click(role(:tab, "Act {act}, 0 stars"))
+    choose_act(tab, act)
     tab.scroll_by(stage(), 0.0, -2000.0)
     wait(200ms)
     expect tab.count(css(".choice")) == 5

@@ -1,22 +1,40 @@
 // What the page's tests share.
-import test_tabs {
-  BoundingBox, BrowserTab, TestColor, becomes_true, css, open_blank_tab, open_tab, role,
-}
+import test_tabs { BoundingBox, BrowserTab, TestColor, becomes_true, css, open_blank_tab, role }
 
-// Few frames make a drop quick to test, and don't change where she goes.
-pub fn take_a_seat() -> BrowserTab {
-  tab = open_tab("/")
+// With a pull of 50° left, each of these wins Act I with three stars. They're named for their runs
+// of cartwheels, and the first is the prompter's.
+pub const triple_win = "Arms Waist Arms Arms Arms Waist"
+pub const quadruple_win = "Waist Arms Arms Arms Arms Waist"
+
+// So does this in Act VIII, with a pull of 65° right.
+pub const finale_win = "Arms Waist Waist Arms Slipknot Waist Hitch Slipknot Knees Knees"
+
+// Opens the page, with any text that's given for the saved stars or windings already stored.
+pub fn take_a_seat(
+  has_touch: Bool = false,
+  progress: Str? = none,
+  promptbook: Str? = none,
+) -> BrowserTab {
+  tab = open_blank_tab()
+  if has_touch { tab.add_touch_screen() }
+  if progress is some(text) { tab.store(:local, "progress", text) }
+  if promptbook is some(text) { tab.store(:local, "promptbook", text) }
+  tab.visit("/")
+
+  // Few frames make a drop quick to test, and don't change where she goes.
   tab.set_frame_rate(5)
   tab
 }
 
 pub fn touch_screen(width: Int, height: Int) -> BrowserTab {
-  tab = open_blank_tab()
-  tab.add_touch_screen()
-  tab.visit("/")
+  tab = take_a_seat(has_touch: true)
   tab.resize(width, height)
-  tab.set_frame_rate(5)
   tab
+}
+
+// Acts count from 1 here, as on the page. The test fails unless the act has these stars.
+pub fn choose_act(tab: BrowserTab, number: Int, stars: Int = 0) {
+  tab.click(role(:tab, "Act {number}, {stars.with_noun("star", "stars")}"))
 }
 
 // Takes off what she's wearing, and winds these on in order.
@@ -25,12 +43,22 @@ pub fn wind(tab: BrowserTab, wraps: Str) {
   for wrap in wraps.words() { tab.click(role(:button, wrap)) }
 }
 
-// Winds her, lets her go, and waits for the review.
-pub fn perform(tab: BrowserTab, wraps: Str, pull: Int) {
+pub fn start_a_drop(tab: BrowserTab, wraps: Str, pull: Int) {
   wind(tab, wraps)
   tab.type("Pull", "{pull}")
   tab.click("Let go")
+}
+
+// Winds her, lets her go, and waits for the review.
+pub fn perform(tab: BrowserTab, wraps: Str, pull: Int) {
+  start_a_drop(tab, wraps, pull)
   expect becomes_true(15s, () => tab.count(css(".review")) == 1)
+}
+
+// She misses four of Act VIII's five roses.
+pub fn fumble_the_finale(tab: BrowserTab) {
+  choose_act(tab, 8)
+  perform(tab, "Arms Arms Knees Knees Waist Hitch Waist Knees", -45)
 }
 
 // Opens the replay of the drop that's being reviewed, paused at the release.
@@ -40,9 +68,15 @@ pub fn rewind(tab: BrowserTab) {
   tab.type("Moment", "0")
 }
 
-// A replay's time, and what the announcer says.
-pub fn cue_sheet(tab: BrowserTab) -> Text {
-  "{listed(tab, selector: ".time")}: {listed(tab, selector: ".announcer")}"
+pub fn replay_to_the_end(tab: BrowserTab) {
+  tab.click("Replay")
+  tab.press_in("Moment", "end")
+}
+
+pub fn announcement(tab: BrowserTab) -> Text { listed(tab, selector: ".announcer") }
+
+pub fn time_and_announcement(tab: BrowserTab) -> Text {
+  "{listed(tab, selector: ".time")}: {announcement(tab)}"
 }
 
 pub fn listed(tab: BrowserTab, selector: Str = ".cue b") -> Text {
@@ -53,8 +87,12 @@ pub fn all_that_is_saved(tab: BrowserTab) -> List<(Text, Text?)> {
   tab.stored_keys(:local).sorted().map(key => (key, tab.stored(:local, key)))
 }
 
-pub const laptop = BoundingBox { x: 0.0, y: 0.0, width: 1280.0, height: 800.0 }
-pub const phone = BoundingBox { x: 0.0, y: 0.0, width: 390.0, height: 800.0 }
+pub fn window_of(width: Int, height: Int) -> BoundingBox {
+  BoundingBox { x: 0.0, y: 0.0, width: F64(width), height: F64(height) }
+}
+
+pub const laptop = window_of(1280, 800)
+pub const phone = window_of(390, 800)
 
 pub fn page_top(tab: BrowserTab) -> F64 { tab.bounding_box(css("html")).y }
 

@@ -1,5 +1,8 @@
-import test_tabs { BrowserTab, css, role, wait }
-import ./audience { all_that_is_saved, cue_sheet, page_top, perform, take_a_seat }
+import test_tabs { BrowserTab, css, wait }
+import ./audience {
+  all_that_is_saved, choose_act, page_top, perform, quadruple_win, take_a_seat,
+  time_and_announcement,
+}
 
 with test_tabs
 
@@ -22,7 +25,8 @@ test "a double click on Replay plays the replay, and keeps the card and the pull
   }
 
   wait(4s)
-  expect tab.count("Moment") == 1 and cue_sheet(tab) == "3.21 s: Once more, from the top!"
+  expect tab.count("Moment") == 1
+    and time_and_announcement(tab) == "3.21 s: Once more, from the top!"
   tab.click("Back to review")
   expect tab.screen() == card and tab.is_visible("50° left")
   tab.reload()
@@ -69,12 +73,12 @@ test "a second click adds nothing to one on the card's buttons, or on the way ba
       expect_one_click_only(tab, hand, button)
     }
 
-    perform(tab, "Waist Arms Arms Arms Arms Waist", -50)
+    perform(tab, quadruple_win, -50)
     for button in ["Replay", "Back to review", "Next act"] {
       expect_one_click_only(tab, hand, button)
     }
 
-    tab.click(role(:tab, "Act 1, 3 stars"))
+    choose_act(tab, 1, stars: 3)
   }
 }
 

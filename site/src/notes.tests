@@ -1,16 +1,12 @@
-import test_tabs { BrowserTab, css, open_blank_tab, role, wait }
+import test_tabs { BrowserTab, css, wait }
 import ./audience {
-  are_inside, cue_sheet, laptop, listed, paint_at, perform, phone, rewind, stage, take_a_seat,
+  are_inside, fumble_the_finale, laptop, listed, paint_at, perform, phone, quadruple_win, rewind,
+  stage, take_a_seat, time_and_announcement,
 }
 
 with test_tabs
 
 fn notes(tab: BrowserTab) -> List<Text> { tab.texts(css(".notes button, p.notes")) }
-
-fn fumble_the_finale(tab: BrowserTab) {
-  tab.click(role(:tab, "Act 8, 0 stars"))
-  perform(tab, "Arms Arms Knees Knees Waist Hitch Waist Knees", -45)
-}
 
 test "each missed rose has a note, at every moment, which pauses where she was nearest" {
   set_time_limit(2m)
@@ -27,12 +23,13 @@ test "each missed rose has a note, at every moment, which pauses where she was n
   expect notes(tab) == expected
   tab.click(expected[1])
   wait(1s)
-  expect cue_sheet(tab) == "2.87 s: Back somersault!" and tab.count(css(".cue.off")) == 5
+  expect time_and_announcement(tab) == "2.87 s: Back somersault!"
+    and tab.count(css(".cue.off")) == 5
   expect tab.is_visible("2.50 m wound + 7.50 m free = 10 m")
   expect tab.texts(css(".rose-number"))
     == ["Rose 1", "Rose 2", "Rose 3 (caught)", "Rose 4", "Rose 5"]
   tab.click(expected[0])
-  expect cue_sheet(tab) == "0.25 s: And she's away!" and tab.count(css(".cue.off")) == 0
+  expect time_and_announcement(tab) == "0.25 s: And she's away!" and tab.count(css(".cue.off")) == 0
   expect tab.texts(css(".rose-number")) == ["Rose 1", "Rose 2", "Rose 3", "Rose 4", "Rose 5"]
   tags = tab.bounding_boxes(css(".rose-number"))
   expect tags.map(tag => tag.y) == tags.map(tag => tag.y).sorted()
@@ -54,12 +51,12 @@ test "a crash has the last note, and the pause that it cut short is never called
   ]
 
   tab.click("Hit the stage on wrap 6 (Slipknot)")
-  expect cue_sheet(tab)
+  expect time_and_announcement(tab)
     == "3.65 s: Is there a carpenter in the house? But what a quadruple cartwheel!"
   tab.click("Previous wrap")
-  expect cue_sheet(tab) == "3.54 s: Somersault!"
+  expect time_and_announcement(tab) == "3.54 s: Somersault!"
   while tab.is_visible("Somersault!") { tab.press_in("Moment", "right") }
-  expect cue_sheet(tab)
+  expect time_and_announcement(tab)
     == "3.65 s: Is there a carpenter in the house? But what a quadruple cartwheel!"
   perform(tab, "Arms Arms Arms Arms Arms", -50)
   tab.click("Replay")
@@ -73,7 +70,7 @@ test "with no notes it says that she caught every rose, but not after a crash" {
   perform(tab, "Waist Arms Arms", -50)
   tab.click("Replay")
   expect notes(tab) == ["Rose 2: missed by 2.36 m, on her last swing"]
-  perform(tab, "Waist Arms Arms Arms Arms Waist", -50)
+  perform(tab, quadruple_win, -50)
   tab.click("Replay")
   expect notes(tab) == ["She caught every rose."]
   perform(tab, "Arms Arms Waist Arms Arms Arms Waist", -50)
@@ -113,10 +110,7 @@ test "a line joins her waist to each rose at its moment, however that's reached,
 
 test "the whole stage, the controls and the first note are in view together, and none overlap" {
   set_time_limit(3m)
-  tab = open_blank_tab()
-  if each(true, false) { tab.add_touch_screen() }
-  tab.visit("/")
-  tab.set_frame_rate(5)
+  tab = take_a_seat(has_touch: each(true, false))
   tab.resize(390, 800)
   fumble_the_finale(tab)
   controls = css(".replay button, .replay input, .time, .notes li:first-child")

@@ -1,5 +1,8 @@
-import test_tabs { BrowserTab, css, open_blank_tab, role, wait }
-import ./audience { are_inside, has_a_rose_at, laptop, listed, perform, phone, take_a_seat, wind }
+import test_tabs { BrowserTab, css, role, wait }
+import ./audience {
+  are_inside, choose_act, has_a_rose_at, laptop, listed, perform, phone, start_a_drop, take_a_seat,
+  triple_win, wind,
+}
 import ./rules/encore
 
 with test_tabs
@@ -29,7 +32,7 @@ test "the best stars outlast a worse drop and a reload" {
 test "following the prompter wins an act, and Next act moves on" {
   set_time_limit(2m)
   tab = take_a_seat()
-  tab.click(role(:tab, "Act 4, 0 stars"))
+  choose_act(tab, 4)
   tab.click(css("summary"))
   expect tab.is_visible(
     "Unwind all. Wind knees, arms, waist, knees, hitch, knees, waist, waist, knees. Then pull her 55° left."
@@ -84,22 +87,18 @@ test "in every act, whatever she has on, the prompter's words lead to the act's 
 
 test "leaving an act in mid-fall earns nothing, and each act keeps its own winding" {
   tab = take_a_seat()
-  wind(tab, "Arms Waist Arms Arms Arms Waist")
-  tab.type("Pull", "-50")
-  tab.click("Let go")
+  start_a_drop(tab, triple_win, -50)
   wait(4s)
-  tab.click(role(:tab, "Act 2, 0 stars"))
+  choose_act(tab, 2)
   wait(3s)
   expect listed(tab) == "" and has_a_rose_at(tab, 359.0, 396.0)
   expect tab.is_visible(role(:tab, "Act 2, 0 stars"))
-  tab.click(role(:tab, "Act 1, 0 stars"))
+  choose_act(tab, 1)
   expect listed(tab) == "Waist Arms Arms Arms Waist Arms" and tab.is_visible("50° left")
 }
 
 test "saved stars are read back, unless they make no sense" {
-  tab = open_blank_tab()
-  tab.store(:local, "progress", `{"best":[[0,2]]}`)
-  tab.visit("/")
+  tab = take_a_seat(progress: `{"best":[[0,2]]}`)
   expect tab.is_visible(role(:tab, "Act 1, 2 stars")) and tab.is_visible("The Slow Waltz")
   for nonsense in [`{"best":[[0,9]]}`, `{"best":[[0,1],[0,2]]}`, `{"best":{"0":9}}`] {
     tab.store(:local, "progress", nonsense)
@@ -117,16 +116,16 @@ test "winning an encore leads to another" {
   expect tab.is_visible(role(:tab, "Encore 1, 3 stars"))
   tab.click("Next act")
   expect tab.is_visible(role(:heading, "Encore 2"))
-  tab.click(role(:tab, "Act 1, 0 stars"))
+  choose_act(tab, 1)
   expect tab.is_visible(role(:tab, "Encore 2, 0 stars"))
 }
 
 test "stars that are won in two tabs at once are all kept" {
   set_time_limit(3m)
   (first, second) = (take_a_seat(), take_a_seat())
-  wind(first, "Arms Waist Arms Arms Arms Waist")
+  wind(first, triple_win)
   first.type("Pull", "-50")
-  second.click(role(:tab, "Act 3, 0 stars"))
+  choose_act(second, 3)
   wind(second, "Waist Waist Waist Knees Arms Arms Arms")
   second.type("Pull", "-55")
   for tab in [first, second] { tab.click("Let go") }
@@ -182,12 +181,8 @@ test "the page deals the first encore as it's recorded" {
 }
 
 fn with_stars_for(acts: [Int]) -> BrowserTab {
-  tab = open_blank_tab()
   best = acts.map(act => "[{act},{1 + act.floor_mod(3)}]").join(",")
-  tab.store(:local, "progress", "\{\"best\":[{best}]}")
-  tab.visit("/")
-  tab.set_frame_rate(5)
-  tab
+  take_a_seat(progress: "\{\"best\":[{best}]}")
 }
 
 fn encores_on_offer(tab: BrowserTab) -> List<Text> {

@@ -1,7 +1,7 @@
 import test_tabs { BrowserTab, role, wait }
 import ./audience {
-  drag_her_to, has_her_waist_at, paint_at, point_at, slide_finger_to, stage, take_a_seat, touch_at,
-  touch_screen, wind,
+  drag_her_to, has_her_waist_at, paint_at, point_at, slide_finger_to, stage, start_a_drop,
+  take_a_seat, touch_at, touch_screen, triple_win, wind,
 }
 
 with test_tabs
@@ -79,7 +79,7 @@ test "the mark for her toes is as high as the forecast says" {
 
 test "a rose is ringed only if the chalk line reaches it" {
   tab = take_a_seat()
-  wind(tab, "Arms Waist Arms Arms Arms Waist")
+  wind(tab, triple_win)
   for (pull, is_ringed) in [(-50, true), (50, false)] {
     tab.type("Pull", "{pull}")
     wait(1s)
@@ -91,9 +91,7 @@ test "a rose is ringed only if the chalk line reaches it" {
 test "scrolling a phone with a finger on the stage doesn't cost her a winning drop" {
   set_time_limit(2m)
   tab = touch_screen(390, 800)
-  wind(tab, "Arms Waist Arms Arms Arms Waist")
-  tab.type("Pull", "-50")
-  tab.click("Let go")
+  start_a_drop(tab, triple_win, -50)
   wait(3s)
   tab.finger_down(stage(), 100.0, 280.0)
   tab.finger_move(stage(), 100.0, 100.0)

@@ -1,7 +1,8 @@
-import test_tabs { BoundingBox, BrowserTab, css, role, wait }
+import test_tabs { BrowserTab, css, role, wait }
 import ./audience {
-  cue_sheet, has_a_rose_at, has_her_waist_at, is_inside, listed, perform, rewind, stage,
-  take_a_seat, touch_screen,
+  announcement, choose_act, finale_win, fumble_the_finale, has_a_rose_at, has_her_waist_at,
+  is_inside, listed, perform, quadruple_win, rewind, stage, take_a_seat, time_and_announcement,
+  touch_screen, window_of,
 }
 
 with test_tabs
@@ -14,9 +15,9 @@ fn roses_hanging(tab: BrowserTab) -> Size {
 test "going back through a win rewinds wraps, rehangs roses and takes back calls and goals" {
   set_time_limit(2m)
   tab = take_a_seat()
-  perform(tab, "Waist Arms Arms Arms Arms Waist", -50)
+  perform(tab, quadruple_win, -50)
   rewind(tab)
-  expect tab.count(css(".review")) == 0 and cue_sheet(tab) == "0.00 s: Silence, please…"
+  expect tab.count(css(".review")) == 0 and time_and_announcement(tab) == "0.00 s: Silence, please…"
   expect roses_hanging(tab) == 2 and tab.is_visible("5.60 m wound + 4.40 m free = 10 m")
   for time in ["0.61", "1.39", "2.11", "2.83", "3.54", "3.89", "5.90", "5.90"] {
     expect tab.is_visible(role(:tab, "Act 1, 3 stars"))
@@ -24,17 +25,18 @@ test "going back through a win rewinds wraps, rehangs roses and takes back calls
     expect listed(tab, selector: ".time") == "{time} s"
   }
 
-  expect cue_sheet(tab) == "5.90 s: Voilà! What a quadruple cartwheel!"
+  expect time_and_announcement(tab) == "5.90 s: Voilà! What a quadruple cartwheel!"
     and tab.count(role(:img, "Earned")) == 3
   expect roses_hanging(tab) == 0 and tab.is_visible("She stopped 5 cm above the stage.")
   for _ in 0..3 { tab.click("Previous wrap") }
-  expect cue_sheet(tab) == "2.83 s: Triple cartwheel! The Windmill!" and roses_hanging(tab) == 1
+  expect time_and_announcement(tab) == "2.83 s: Triple cartwheel! The Windmill!"
+    and roses_hanging(tab) == 1
   expect tab.count(role(:img, "Earned")) == 0
     and tab.is_visible("She'll stop 5 cm above the stage.")
   expect tab.is_visible("1.60 m wound + 8.40 m free = 10 m")
   expect listed(tab, selector: ".cue.off b") == "Waist Arms Arms Arms"
   tab.press_in("Moment", "left")
-  expect cue_sheet(tab) == "2.82 s: Double cartwheel!"
+  expect time_and_announcement(tab) == "2.82 s: Double cartwheel!"
   expect tab.is_visible("1.61 m wound + 8.39 m free = 10 m")
   expect listed(tab, selector: ".cue.off b, .cue.running small") == "Waist Arms Arms cartwheel"
   expect tab.is_visible(role(:tab, "Act 1, 3 stars"))
@@ -43,19 +45,19 @@ test "going back through a win rewinds wraps, rehangs roses and takes back calls
 test "it plays to the end and pauses, starts over slowly, and gives back the same card" {
   set_time_limit(2m)
   tab = take_a_seat()
-  tab.click(role(:tab, "Act 8, 0 stars"))
-  perform(tab, "Arms Waist Waist Arms Slipknot Waist Hitch Slipknot Knees Knees", 65)
+  choose_act(tab, 8)
+  perform(tab, finale_win, 65)
   review = tab.screen()
   rewind(tab)
   for _ in 0..3 { tab.click("Next wrap") }
-  expect cue_sheet(tab) == "2.21 s: Pause!"
+  expect time_and_announcement(tab) == "2.21 s: Pause!"
   tab.press_in("Moment", "left")
-  expect cue_sheet(tab) == "2.20 s: Double somersault!"
+  expect time_and_announcement(tab) == "2.20 s: Double somersault!"
   for _ in 0..3 { tab.click("Next wrap") }
-  expect cue_sheet(tab) == "2.89 s: Back twirl! The Second Thought!"
+  expect time_and_announcement(tab) == "2.89 s: Back twirl! The Second Thought!"
   tab.click("Play")
   wait(7s)
-  expect cue_sheet(tab) == "8.28 s: Voilà! What a double back twirl!"
+  expect time_and_announcement(tab) == "8.28 s: Voilà! What a double back twirl!"
     and tab.count(css(".review")) == 0
   tab.click("Slow")
   expect tab.attribute("Slow", "aria-pressed") == "true"
@@ -80,7 +82,7 @@ test "the slider and both wrap buttons pause it, even with no stop to go to" {
     tab.click("Play")
     if control == "Moment" { tab.type(control, "60") } else { tab.click(control) }
     wait(1s)
-    expect tab.is_visible("Play") and cue_sheet(tab) == result
+    expect tab.is_visible("Play") and time_and_announcement(tab) == result
   }
 }
 
@@ -94,7 +96,7 @@ test "the keyboard keeps its place going into a replay and out again" {
   tab.press("r")
   expect tab.is_focused("Pause")
   for key in ["space", "tab", "end", "left"] { tab.press(key) }
-  expect tab.is_visible("Play") and listed(tab, selector: ".announcer") == "Twirl!"
+  expect tab.is_visible("Play") and announcement(tab) == "Twirl!"
   tab.press("r")
   expect tab.is_focused("Replay") and tab.is_visible("Not quite")
   tab.press("enter")
@@ -146,7 +148,7 @@ test "nothing that's done at random breaks a replay" {
 
 fn expect_the_stage_in_view(tab: BrowserTab, width: Int, height: Int) {
   frame = tab.bounding_box(stage())
-  expect is_inside(frame, BoundingBox { x: 0.0, y: 0.0, width: F64(width), height: F64(height) })
+  expect is_inside(frame, window_of(width, height))
   expect not tab.bounding_boxes(css(".release, .replay, .notes")).any(box => box.overlaps(frame))
 }
 
@@ -176,8 +178,7 @@ test "on a phone that's held sideways, the whole stage is in view all through a 
 test "a replay opens with the whole stage in view, on any screen and however it was scrolled" {
   set_time_limit(5m)
   tab = touch_screen(390, 800)
-  tab.click(role(:tab, "Act 8, 0 stars"))
-  perform(tab, "Arms Arms Knees Knees Waist Hitch Waist Knees", -45)
+  fumble_the_finale(tab)
   width = each(240, 320, 568, 700, 1024, 1280)
   for height in [260, 360, 480, 640, 720, 1024] {
     tab.resize(width, height)

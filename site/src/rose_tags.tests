@@ -1,5 +1,5 @@
-import test_tabs { BrowserTab, css, role, wait }
-import ./audience { paint_at, perform, take_a_seat }
+import test_tabs { BrowserTab, css, wait }
+import ./audience { choose_act, paint_at, perform, quadruple_win, take_a_seat }
 
 with test_tabs
 
@@ -18,7 +18,7 @@ fn labels(tab: BrowserTab) -> List<Text> { tab.texts(css(".shortfall")) }
 fn miss_both_roses() -> BrowserTab {
   tab = take_a_seat()
   expect trails(tab) == [false, false] and labels(tab).is_empty()
-  perform(tab, "Waist Arms Arms Arms Arms Waist", -30)
+  perform(tab, quadruple_win, -30)
   expect labels(tab).is_empty()
   tab.click("Try again")
   expect trails(tab) == [true, false] and labels(tab) == ["3 cm", "80 cm"]
@@ -46,7 +46,8 @@ test "the last try stays put until another drop has finished, or another act is 
   // This takes the dotted line off the trail.
   tab.type("Pull", "0")
   expect trails(tab) == [false, true] and labels(tab).is_empty()
-  for act in ["Act 2, 0 stars", "Act 1, 3 stars"] { tab.click(role(:tab, act)) }
+  choose_act(tab, 2)
+  choose_act(tab, 1, stars: 3)
   expect trails(tab) == [false, false]
 }
 
@@ -56,7 +57,7 @@ test "reloading, or a visit to another act, clears the last try and its labels" 
   if each(true, false) {
     tab.reload()
   } else {
-    for act in [2, 1] { tab.click(role(:tab, "Act {act}, 0 stars")) }
+    for act in [2, 1] { choose_act(tab, act) }
   }
 
   expect trails(tab) == [false, false] and labels(tab).is_empty()

@@ -1,12 +1,11 @@
 // A touch that scrolls the page does nothing else.
 import test_tabs { BrowserTab, css, role, wait }
 import ./audience {
-  all_that_is_saved, cue_sheet, listed, page_top, perform, rewind, stage, touch_screen, wind,
+  all_that_is_saved, announcement, choose_act, page_top, perform, quadruple_win, rewind, stage,
+  start_a_drop, time_and_announcement, touch_screen,
 }
 
 with test_tabs
-
-const three_stars = "Waist Arms Arms Arms Arms Waist"
 
 fn swipe_up_from(tab: BrowserTab, slider: Str) {
   tab.scroll_by(slider, 0.0, -2000.0)
@@ -21,29 +20,27 @@ test "a swipe up from Pull doesn't cost her a winning drop" {
   set_time_limit(2m)
   (width, height) = each((390, 800), (768, 1024))
   tab = touch_screen(width, height)
-  wind(tab, three_stars)
-  tab.type("Pull", "-50")
-  tab.click("Let go")
+  start_a_drop(tab, quadruple_win, -50)
   wait(1s)
   swipe_up_from(tab, "Pull")
   wait(6s)
-  expect listed(tab, selector: ".announcer") == "Voilà! What a quadruple cartwheel!"
+  expect announcement(tab) == "Voilà! What a quadruple cartwheel!"
   expect tab.is_visible(role(:img, "3 of 3 stars")) and tab.value("Pull") == "-50"
   tab.reload()
-  tab.click(role(:tab, "Act 1, 3 stars"))
+  choose_act(tab, 1, stars: 3)
   expect tab.is_visible("50° left")
 }
 
 test "a swipe up from either slider leaves a paused replay alone, and the pull while she waits" {
   set_time_limit(2m)
   tab = touch_screen(390, 800)
-  perform(tab, three_stars, -50)
+  perform(tab, quadruple_win, -50)
   rewind(tab)
   tab.click("Next wrap")
   for slider in ["Moment", "Pull"] {
     swipe_up_from(tab, slider)
     wait(1s)
-    expect cue_sheet(tab) == "0.61 s: Twirl!" and tab.is_visible("Play")
+    expect time_and_announcement(tab) == "0.61 s: Twirl!" and tab.is_visible("Play")
     expect tab.is_visible("50° left")
   }
 
@@ -55,9 +52,7 @@ test "a swipe up from either slider leaves a paused replay alone, and the pull w
 test "a sideways drag or a tap still works Pull" {
   set_time_limit(2m)
   tab = touch_screen(390, 800)
-  wind(tab, three_stars)
-  tab.type("Pull", "-50")
-  tab.click("Let go")
+  start_a_drop(tab, quadruple_win, -50)
   wait(1s)
   box = tab.bounding_box("Pull")
   tab.finger_down("Pull", box.width * 0.18, box.height / 2.0)

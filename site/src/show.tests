@@ -1,6 +1,6 @@
 import random
-import test_tabs { BrowserTab, open_blank_tab, role, wait }
-import ./audience { drag_her_to, listed, take_a_seat }
+import test_tabs { BrowserTab, role, wait }
+import ./audience { choose_act, drag_her_to, listed, take_a_seat }
 
 with test_tabs
 
@@ -18,16 +18,14 @@ fn make(tab: BrowserTab, change: Change) {
     }
     :pull => tab.press(".")
     :go => tab.press("g")
-    :other_act => open(tab, if tab.is_visible("First Steps") { 2 } else { 1 })
+    :other_act => choose_act(tab, if tab.is_visible("First Steps") { 2 } else { 1 })
   }
 }
-
-fn open(tab: BrowserTab, act: Int) { tab.click(role(:tab, "Act {act}, 0 stars")) }
 
 // The list and the pull of each of the first two acts.
 fn setups(tab: BrowserTab) -> List<Text> {
   [2, 1].map(act => {
-    open(tab, act)
+    choose_act(tab, act)
     "{listed(tab)}, {listed(tab, selector: ".angle")}"
   })
 }
@@ -49,12 +47,12 @@ test "whatever the player has set up is there after a reload" {
 test "two tabs share their windings, and only a change to her own act hoists her up" {
   set_time_limit(2m)
   (first, second) = (take_a_seat(), take_a_seat())
-  open(second, 2)
+  choose_act(second, 2)
   first.click("Let go")
   audience.wind(second, "Knees Hitch")
   wait(400ms)
   expect first.is_visible("Hoist her up")
-  open(second, 1)
+  choose_act(second, 1)
   second.press(each("a", "."))
   wait(400ms)
   expect first.is_visible("Let go")
@@ -68,7 +66,7 @@ test "if nothing can be saved, the page says so and each act still keeps its win
   tab = take_a_seat()
   tab.set_storage_full(true)
   audience.wind(tab, "Knees")
-  open(tab, 2)
+  choose_act(tab, 2)
   audience.wind(tab, "Hitch Waist")
   expect setups(tab) == ["Waist Hitch, Straight down", "Knees, Straight down"]
   expect tab.is_visible("Your changes couldn't be saved on this device.")
@@ -91,9 +89,7 @@ fn saved_act(
 
 test "a saved winding is read back, unless it makes no sense" {
   set_time_limit(2m)
-  tab = open_blank_tab()
-  tab.store(:local, "promptbook", saved_act())
-  tab.visit("/")
+  tab = take_a_seat(promptbook: saved_act())
   expect listed(tab) == "Slipknot" and tab.is_visible("10° right")
   for nonsense in [
     saved_act(perch: 2000),
@@ -122,11 +118,8 @@ test "a drop that a drag has interrupted doesn't go on if another tab has rewoun
 
 test "an act that's saved with a counter at its largest can still be wound and dropped" {
   set_time_limit(2m)
-  tab = open_blank_tab()
   text = each(saved_act(drops: 4_294_967_295), saved_act(next_id: Int.max_value()))
-  tab.store(:local, "promptbook", text)
-  tab.visit("/")
-  tab.set_frame_rate(5)
+  tab = take_a_seat(promptbook: text)
   tab.click("Knees")
   expect listed(tab) == "Knees Slipknot"
   tab.click("Let go")
@@ -137,8 +130,7 @@ test "an act that's saved with a counter at its largest can still be wound and d
 test "with any saved number at an end of its range, every change can be made and is kept" {
   set_time_limit(3m)
   (least, most) = (Int.min_value(), Int.max_value())
-  tab = open_blank_tab()
-  tab.set_frame_rate(5)
+  tab = take_a_seat()
   for text in [
     saved_act(pull: -70, drops: 4_294_967_294),
     saved_act(pull: 70, drops: 4_294_967_295),
@@ -148,7 +140,7 @@ test "with any saved number at an end of its range, every change can be made and
     saved_act(first_id: least, next_id: most),
   ] {
     tab.store(:local, "promptbook", text)
-    tab.visit("/")
+    tab.reload()
     for change in [Change.go, :wind_arms, :tie_a_hitch, :move_down, :pull, :go] {
       make(tab, change)
     }
@@ -176,7 +168,7 @@ test "Undo ends when Knees is wound here or in another tab, or another act is op
   }
 
   tab.click("Unwind all")
-  for act in [2, 1] { open(tab, act) }
+  for act in [2, 1] { choose_act(tab, act) }
   expect not tab.is_visible("Undo")
 }
 
@@ -212,9 +204,9 @@ fn happen(tab: BrowserTab, who: Size, event: Event, edit model: Model) {
     :pull => tab.press(".")
     :go => tab.press("g")
     :visit_act_two => {
-      open(tab, 2)
+      choose_act(tab, 2)
       tab.press("h")
-      open(tab, 1)
+      choose_act(tab, 1)
       model.undoes[who] = none
     }
     :reload => {

@@ -1,6 +1,7 @@
 import test_tabs { BrowserTab, css, role, wait }
 import ./audience {
-  all_that_is_saved, cue_sheet, drag_her_to, listed, perform, rewind, take_a_seat, wind,
+  all_that_is_saved, announcement, choose_act, drag_her_to, listed, perform, quadruple_win, rewind,
+  take_a_seat, time_and_announcement, wind,
 }
 
 with test_tabs
@@ -15,11 +16,12 @@ test "watching saves nothing and leaves Undo on offer, and Undo ends it" {
   for round in 0..3 {
     if round > 0 { tab.click("Play") }
     wait(3s)
-    expect cue_sheet(tab) == "2.01 s: Once more, from the top!"
+    expect time_and_announcement(tab) == "2.01 s: Once more, from the top!"
   }
 
   tab.click("Previous wrap")
-  expect cue_sheet(tab) == "0.00 s: Silence, please…" and all_that_is_saved(tab) == saved
+  expect time_and_announcement(tab) == "0.00 s: Silence, please…"
+    and all_that_is_saved(tab) == saved
   tab.click("Undo")
   expect tab.count("Moment") == 0 and listed(tab) == "Arms Arms Waist" and tab.is_visible("Let go")
 }
@@ -27,11 +29,11 @@ test "watching saves nothing and leaves Undo on offer, and Undo ends it" {
 test "a replayed win records no star" {
   set_time_limit(2m)
   tab = take_a_seat()
-  perform(tab, "Waist Arms Arms Arms Arms Waist", -50)
+  perform(tab, quadruple_win, -50)
   tab.store(:local, "progress", none)
   tab.click("Replay")
   wait(7s)
-  expect cue_sheet(tab) == "5.90 s: Voilà! What a quadruple cartwheel!"
+  expect time_and_announcement(tab) == "5.90 s: Voilà! What a quadruple cartwheel!"
   tab.click("Back to review")
   wait(1s)
   expect tab.is_visible("Bravissima!") and tab.stored(:local, "progress") is none
@@ -51,7 +53,7 @@ test "a drag that's called off leaves a replay as it was, paused or playing" {
     wait(1s)
     tab.press("escape")
     tab.pointer_up()
-    expect tab.screen() == before and cue_sheet(tab) == "1.57 s: Double cartwheel!"
+    expect tab.screen() == before and time_and_announcement(tab) == "1.57 s: Double cartwheel!"
     wait(4s)
     expect (tab.screen() != before) == is_playing
   }
@@ -93,7 +95,7 @@ test "whatever hoists her ends the replay" {
         expect tab.is_visible("45° right")
         tab.pointer_up()
       }
-      :another_act => tab.click(role(:tab, "Act 2, 0 stars"))
+      :another_act => choose_act(tab, 2)
     }
 
     expect tab.count("Moment") == 0 and tab.count(css(".review")) == 0
@@ -126,15 +128,14 @@ test "a replay reads just as the drop did, frame for frame" {
 test "the longest drop can be replayed to its end" {
   set_time_limit(3m)
   tab = take_a_seat()
-  tab.click(role(:tab, "Act 8, 0 stars"))
+  choose_act(tab, 8)
   for _ in 0..19 { tab.press("s") }
   tab.type("Pull", "70")
   tab.click("Let go")
   wait(22s)
   tab.click("Replay")
   wait(22s)
-  expect listed(tab, selector: ".announcer") == "Once more, from the top!"
-    and tab.is_visible("Play")
+  expect announcement(tab) == "Once more, from the top!" and tab.is_visible("Play")
   tab.click("Previous wrap")
-  expect listed(tab, selector: ".announcer") == "19-fold pause!"
+  expect announcement(tab) == "19-fold pause!"
 }
