@@ -1,9 +1,5 @@
 import test_tabs { BoundingBox, BrowserTab, becomes_true, css, role, wait }
-import ./audience {
-  announcement, are_inside, choose_act, finale_win, is_inside, listed, perform, quadruple_win,
-  replay_to_the_end, stage, start_a_drop, take_a_seat, time_and_announcement, touch_screen,
-  triple_win, wind, window_of,
-}
+import ./audience { announcement, are_inside, choose_act, finale_win, is_inside, listed, perform, quadruple_win, replay_to_the_end, stage, start_a_drop, take_a_seat, time_and_announcement, touch_screen, triple_win, wind, window_of }
 
 with test_tabs
 

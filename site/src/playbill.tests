@@ -1,7 +1,7 @@
 import test_tabs { BrowserTab, css, role, wait }
 import ./audience {
-  are_inside, choose_act, has_a_rose_at, laptop, listed, perform, phone, start_a_drop, take_a_seat,
-  triple_win, wind,
+  are_inside, choose_act, has_a_rose_at, laptop, listed, perform, phone, take_a_seat, triple_win,
+  wind,
 }
 import ./rules/encore
 
@@ -85,18 +85,6 @@ test "in every act, whatever she has on, the prompter's words lead to the act's 
   }
 }
 
-test "leaving an act in mid-fall earns nothing, and each act keeps its own winding" {
-  tab = take_a_seat()
-  start_a_drop(tab, triple_win, -50)
-  wait(4s)
-  choose_act(tab, 2)
-  wait(3s)
-  expect listed(tab) == "" and has_a_rose_at(tab, 359.0, 396.0)
-  expect tab.is_visible(role(:tab, "Act 2, 0 stars"))
-  choose_act(tab, 1)
-  expect listed(tab) == "Waist Arms Arms Arms Waist Arms" and tab.is_visible("50° left")
-}
-
 test "saved stars are read back, unless they make no sense" {
   tab = take_a_seat(progress: `{"best":[[0,2]]}`)
   expect tab.is_visible(role(:tab, "Act 1, 2 stars")) and tab.is_visible("The Slow Waltz")
@@ -159,14 +147,6 @@ test "a crash wins nothing, even with every rose and the showpiece" {
   expect listed(tab, selector: ".star") == "☆ ☆ ☆" and not tab.is_visible("Next act")
   tab.reload()
   expect tab.is_visible(role(:tab, "Act 1, 0 stars")) and tab.is_visible("First Steps")
-}
-
-test "a winding and its pull outlast a reload" {
-  tab = take_a_seat()
-  wind(tab, "Knees Hitch Waist")
-  tab.type("Pull", "35")
-  tab.reload()
-  expect listed(tab) == "Waist Hitch Knees" and tab.is_visible("35° right")
 }
 
 test "the page deals the first encore as it's recorded" {

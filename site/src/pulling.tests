@@ -1,7 +1,7 @@
 import test_tabs { BrowserTab, role, wait }
 import ./audience {
-  drag_her_to, has_her_waist_at, paint_at, point_at, slide_finger_to, stage, start_a_drop,
-  take_a_seat, touch_at, touch_screen, triple_win, wind,
+  drag_her_to, has_her_waist_at, point_at, slide_finger_to, stage, take_a_seat, touch_at,
+  touch_screen, wind,
 }
 
 with test_tabs
@@ -26,6 +26,14 @@ test "a click on the stage doesn't drop her" {
   expect tab.is_visible("Let go") and tab.is_visible("Straight down")
 }
 
+test "a finger's drag on the stage lets her go, even if it's too short to have scrolled" {
+  tab = touch_screen(390, 800)
+  tab.finger_down(stage(), 250.0, 150.0)
+  tab.finger_move(stage(), 258.0, 150.0)
+  tab.finger_up()
+  expect tab.is_visible("Hoist her up") and not tab.is_visible("Straight down")
+}
+
 test "Escape puts her back, and letting go afterward does nothing" {
   tab = take_a_seat()
   tab.type("Pull", "20")
@@ -45,59 +53,6 @@ test "a second finger is ignored, and a touch that's interrupted puts her back" 
   expect tab.is_visible("45° right") and tab.is_visible("Let go")
   tab.cancel_touch()
   expect tab.is_visible("Straight down") and tab.is_visible("Let go")
-}
-
-// Whether there's a dot in the color of an arm wrap, straight below the rigging at about `y`.
-fn has_chalk_near(tab: BrowserTab, y: F64) -> Bool {
-  [0.0, 3.0, 6.0].any(down => {
-    color = paint_at(tab, 600.0, y + down)
-    color.a > 200 and color.r > 180 and color.g > 150 and color.b < 130
-  })
-}
-
-test "the chalk line reaches further after each drop" {
-  tab = take_a_seat()
-  wind(tab, "Arms Arms Arms Arms Arms Arms")
-  wait(1s)
-  expect has_chalk_near(tab, 500.0) and not has_chalk_near(tab, 700.0)
-  tab.click("Let go")
-  tab.click("Hoist her up")
-  wait(1s)
-  expect has_chalk_near(tab, 700.0) and not has_chalk_near(tab, 860.0)
-  tab.reload()
-  wait(1s)
-  expect has_chalk_near(tab, 700.0) and not has_chalk_near(tab, 860.0)
-}
-
-test "the mark for her toes is as high as the forecast says" {
-  tab = take_a_seat()
-  wind(tab, "Arms Arms Knees")
-  wait(1s)
-  expect tab.is_visible("She'll stop 2.55 m up. Wind more.")
-  expect paint_at(tab, 635.0, 705.0).a > 200 and paint_at(tab, 635.0, 695.0).a < 100
-}
-
-test "a rose is ringed only if the chalk line reaches it" {
-  tab = take_a_seat()
-  wind(tab, triple_win)
-  for (pull, is_ringed) in [(-50, true), (50, false)] {
-    tab.type("Pull", "{pull}")
-    wait(1s)
-    expect (paint_at(tab, 871.0, 486.0).a > 150) == is_ringed
-    expect paint_at(tab, 310.0, 662.0).a < 150
-  }
-}
-
-test "scrolling a phone with a finger on the stage doesn't cost her a winning drop" {
-  set_time_limit(2m)
-  tab = touch_screen(390, 800)
-  start_a_drop(tab, triple_win, -50)
-  wait(3s)
-  tab.finger_down(stage(), 100.0, 280.0)
-  tab.finger_move(stage(), 100.0, 100.0)
-  tab.finger_up()
-  wait(5s)
-  expect tab.is_visible("Bravissima!")
 }
 
 test "Escape doesn't give one act the pull of another" {

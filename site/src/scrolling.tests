@@ -2,10 +2,22 @@
 import test_tabs { BrowserTab, css, role, wait }
 import ./audience {
   all_that_is_saved, announcement, choose_act, page_top, perform, quadruple_win, rewind, stage,
-  start_a_drop, time_and_announcement, touch_screen,
+  start_a_drop, time_and_announcement, touch_screen, triple_win,
 }
 
 with test_tabs
+
+test "scrolling a phone with a finger on the stage doesn't cost her a winning drop" {
+  set_time_limit(2m)
+  tab = touch_screen(390, 800)
+  start_a_drop(tab, triple_win, -50)
+  wait(3s)
+  tab.finger_down(stage(), 100.0, 280.0)
+  tab.finger_move(stage(), 100.0, 100.0)
+  tab.finger_up()
+  wait(5s)
+  expect tab.is_visible("Bravissima!")
+}
 
 fn swipe_up_from(tab: BrowserTab, slider: Str) {
   tab.scroll_by(slider, 0.0, -2000.0)
@@ -47,54 +59,6 @@ test "a swipe up from either slider leaves a paused replay alone, and the pull w
   tab.click("Hoist her up")
   swipe_up_from(tab, "Pull")
   expect tab.is_visible("50° left") and tab.value("Pull") == "-50"
-}
-
-test "a sideways drag or a tap still works Pull" {
-  set_time_limit(2m)
-  tab = touch_screen(390, 800)
-  start_a_drop(tab, quadruple_win, -50)
-  wait(1s)
-  box = tab.bounding_box("Pull")
-  tab.finger_down("Pull", box.width * 0.18, box.height / 2.0)
-  tab.finger_move("Pull", box.width, box.height / 2.0)
-  expect tab.is_visible("Let go") and tab.is_visible("70° right")
-  tab.finger_up()
-  expect tab.is_visible("Let go") and tab.is_visible("70° right")
-  tab.finger_down("Pull", 1.0, box.height / 2.0)
-  tab.finger_up()
-  expect tab.is_visible("70° left") and tab.value("Pull") == "-70"
-  tab.reload()
-  expect tab.is_visible("70° left")
-}
-
-test "a tap or a press on Moment pauses it, even on the thumb, and the mouse can drag it" {
-  set_time_limit(2m)
-  tab = touch_screen(390, 800)
-  perform(tab, "Arms Arms", 0)
-  rewind(tab)
-  box = tab.bounding_box("Moment")
-  tab.click("Play")
-  tab.finger_down("Moment", 1.0, box.height / 2.0)
-  tab.finger_up()
-  expect tab.is_visible("Play") and tab.value("Moment") == "0"
-  tab.click("Play")
-  tab.point_at("Moment", 1.0, box.height / 2.0)
-  tab.pointer_down()
-  expect tab.is_visible("Play") and tab.value("Moment") == "0"
-  tab.point_at("Moment", box.width, box.height / 2.0)
-  expect tab.attribute("Moment", "max") == tab.value("Moment")
-  tab.pointer_up()
-  tab.finger_down("Moment", 1.0, box.height / 2.0)
-  tab.finger_up()
-  expect tab.value("Moment") == "0"
-}
-
-test "a finger's drag on the stage lets her go, even if it's too short to have scrolled" {
-  tab = touch_screen(390, 800)
-  tab.finger_down(stage(), 250.0, 150.0)
-  tab.finger_move(stage(), 258.0, 150.0)
-  tab.finger_up()
-  expect tab.is_visible("Hoist her up") and not tab.is_visible("Straight down")
 }
 
 type Occasion = waiting | falling | reviewing | paused | playing

@@ -1,6 +1,8 @@
 import random
 import test_tabs { BrowserTab, role, wait }
-import ./audience { choose_act, drag_her_to, listed, take_a_seat }
+import ./audience {
+  choose_act, drag_her_to, has_a_rose_at, listed, start_a_drop, take_a_seat, triple_win,
+}
 
 with test_tabs
 
@@ -28,6 +30,26 @@ fn setups(tab: BrowserTab) -> List<Text> {
     choose_act(tab, act)
     "{listed(tab)}, {listed(tab, selector: ".angle")}"
   })
+}
+
+test "a winding and its pull outlast a reload" {
+  tab = take_a_seat()
+  audience.wind(tab, "Knees Hitch Waist")
+  tab.type("Pull", "35")
+  tab.reload()
+  expect listed(tab) == "Waist Hitch Knees" and tab.is_visible("35° right")
+}
+
+test "leaving an act in mid-fall earns nothing, and each act keeps its own winding" {
+  tab = take_a_seat()
+  start_a_drop(tab, triple_win, -50)
+  wait(4s)
+  choose_act(tab, 2)
+  wait(3s)
+  expect listed(tab) == "" and has_a_rose_at(tab, 359.0, 396.0)
+  expect tab.is_visible(role(:tab, "Act 2, 0 stars"))
+  choose_act(tab, 1)
+  expect listed(tab) == "Waist Arms Arms Arms Waist Arms" and tab.is_visible("50° left")
 }
 
 test "whatever the player has set up is there after a reload" {
