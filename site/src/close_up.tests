@@ -1,5 +1,7 @@
 import test_tabs { BrowserTab, wait }
-import ./audience { has_her_bodice_at, has_ribbon_at, listed, perform, point_at, take_a_seat, wind }
+import ./audience {
+  has_her_bodice_at, has_ribbon_at, listed, perform, point_at, take_a_seat, touch_at, wind,
+}
 
 with test_tabs
 
@@ -13,6 +15,16 @@ test "a tap winds the part that's tapped" {
   }
 
   expect listed(tab) == "Waist Knees Arms"
+}
+
+test "a second finger takes over from the first" {
+  tab = take_a_seat(has_touch: true)
+  touch_at(tab, 3.0, -39.0, canvas: :close_up)
+  touch_at(tab, 3.0, 45.0, canvas: :close_up, finger: 2)
+  tab.finger_up()
+  expect listed(tab) == "Arms Arms Waist"
+  tab.finger_up(finger: 2)
+  expect listed(tab) == "Knees Arms Arms Waist"
 }
 
 test "each time round her is one wrap, and letting go adds no more" {

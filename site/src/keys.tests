@@ -25,6 +25,16 @@ test "holding a key repeats only the pull, which stops at its limit" {
   expect tab.is_visible("Hoist her up")
 }
 
+test "m turns the sound off, which is remembered, and on again" {
+  tab = take_a_seat()
+  tab.press("m")
+  expect tab.is_visible("Sound is off")
+  tab.reload()
+  expect tab.is_visible("Sound is off")
+  tab.press("m")
+  expect tab.is_visible("Sound is on")
+}
+
 test "the keys do nothing behind the help" {
   tab = take_a_seat()
   tab.click("How to play")

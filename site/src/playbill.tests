@@ -1,7 +1,7 @@
 import test_tabs { BrowserTab, css, role, wait }
 import ./audience {
-  are_inside, choose_act, has_a_rose_at, laptop, listed, perform, phone, take_a_seat, triple_win,
-  wind,
+  are_inside, choose_act, finale_win, has_a_rose_at, laptop, listed, perform, phone, take_a_seat,
+  triple_win, wind,
 }
 import ./rules/encore
 
@@ -93,6 +93,30 @@ test "saved stars are read back, unless they make no sense" {
     tab.reload()
     expect tab.is_visible(role(:tab, "Act 1, 0 stars")) and tab.is_visible("First Steps")
   }
+}
+
+test "the page opens at the first act that isn't won, and one bad act's stars spoil them all" {
+  tab = take_a_seat(progress: `{"best":[[0,2],[1,3]]}`)
+  expect listed(tab, selector: ".act h2") == "Last On, First Off"
+  tab.store(:local, "progress", `{"best":[[0,2],[1,9]]}`)
+  tab.reload()
+  expect listed(tab, selector: ".act h2") == "First Steps"
+  expect tab.is_visible(role(:tab, "Act 1, 0 stars"))
+  expect tab.is_visible(role(:tab, "Act 2, 0 stars"))
+}
+
+test "winning the finale leads to the first encore, with no others to choose from yet" {
+  set_time_limit(2m)
+  tab = take_a_seat()
+  choose_act(tab, 8)
+  perform(tab, finale_win, 65)
+  tab.click("Next act")
+  expect listed(tab, selector: ".act h2") == "Encore 1"
+  expect tab.texts(css(".goal"))[..2] == [
+    "Catch all 4 roses, and stop within 50 cm of the stage.",
+    "Do it with The Boomerang: cartwheel, reversal, cartwheel.",
+  ]
+  expect listed(tab) == "" and tab.count("Choose an encore") == 0
 }
 
 test "winning an encore leads to another" {

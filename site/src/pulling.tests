@@ -43,6 +43,18 @@ test "Escape puts her back, and letting go afterward does nothing" {
   expect tab.is_visible("Let go") and tab.is_visible("20° right")
 }
 
+test "a pull key in mid-drag sets the pull from where she's held, and Escape doesn't undo that" {
+  tab = take_a_seat()
+  tab.type("Pull", "-50")
+  drag_her_to(tab, 900.0, 390.0)
+  expect tab.is_visible("45° right")
+  for key in [".", "escape"] { tab.press(key) }
+  tab.pointer_up()
+  expect tab.is_visible("Let go") and tab.is_visible("50° right")
+  tab.reload()
+  expect tab.is_visible("50° right")
+}
+
 test "a second finger is ignored, and a touch that's interrupted puts her back" {
   tab = take_a_seat()
   touch_at(tab, 600.0, 390.0)

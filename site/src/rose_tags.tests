@@ -3,14 +3,16 @@ import ./audience { choose_act, paint_at, perform, quadruple_win, take_a_seat }
 
 with test_tabs
 
+fn has_the_band_at(tab: BrowserTab, x: F64, y: F64) -> Bool {
+  color = paint_at(tab, x, y)
+  50 < color.a < 80 and color.b > color.r
+}
+
 // Whether the faint band is where the winding below takes her with a pull of 30° left, and of 50°
 // left.
 fn trails(tab: BrowserTab) -> List<Bool> {
   wait(400ms)
-  [(379.6, 789.5), (822.9, 368.7)].map(((x, y)) => {
-    color = paint_at(tab, x, y)
-    50 < color.a < 80 and color.b > color.r
-  })
+  [(379.6, 789.5), (822.9, 368.7)].map(((x, y)) => has_the_band_at(tab, x, y))
 }
 
 fn labels(tab: BrowserTab) -> List<Text> { tab.texts(css(".shortfall")) }
@@ -61,4 +63,21 @@ test "reloading, or a visit to another act, clears the last try and its labels" 
   }
 
   expect trails(tab) == [false, false] and labels(tab).is_empty()
+}
+
+test "a drop that was all last swing leaves its labels, and no band" {
+  set_time_limit(2m)
+  tab = take_a_seat()
+  perform(tab, "", -50)
+  tab.click("Try again")
+  expect labels(tab) == ["1.92 m", "3.86 m"]
+
+  // She's moved out of the way, and each place is just outside the thin arc that she swung along.
+  for (pull, angles) in [(70, [-50.0, -35.0, -20.0]), (-70, [0.0, 15.0, 30.0])] {
+    tab.type("Pull", "{pull}")
+    wait(1s)
+    for angle in angles.map(degrees => degrees.to_radians()) {
+      expect not has_the_band_at(tab, 600.0 + 225.0 * angle.sin(), 90.0 + 225.0 * angle.cos())
+    }
+  }
 }

@@ -94,6 +94,21 @@ test "if nothing can be saved, the page says so and each act still keeps its win
   expect tab.is_visible("Your changes couldn't be saved on this device.")
 }
 
+test "a win that couldn't be saved has its stars until a reload" {
+  set_time_limit(2m)
+  tab = take_a_seat()
+  tab.set_storage_full(true)
+  for wrap in ["Arms", "Arms", "Waist"] { tab.click(role(:button, wrap)) }
+  tab.type("Pull", "-50")
+  tab.click("Let go")
+  wait(7s)
+  expect tab.is_visible("Bravissima!") and tab.is_visible(role(:tab, "Act 1, 3 stars"))
+  expect tab.is_visible("Your changes couldn't be saved on this device.")
+  tab.reload()
+  expect tab.is_visible(role(:tab, "Act 1, 0 stars"))
+  expect listed(tab) == "Arms Arms Waist" and tab.is_visible("Straight down")
+}
+
 fn saved_act(
   perch: Int = 2200,
   wraps: Str = "knot",

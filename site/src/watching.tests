@@ -1,5 +1,8 @@
 import test_tabs { BrowserTab, css, role, wait }
-import ./audience { all_that_is_saved, announcement, choose_act, drag_her_to, listed, perform, quadruple_win, rewind, take_a_seat, time_and_announcement, wind }
+import ./audience {
+  all_that_is_saved, announcement, choose_act, drag_her_to, listed, perform, quadruple_win, rewind,
+  take_a_seat, time_and_announcement, wind,
+}
 
 with test_tabs
 
@@ -135,4 +138,22 @@ test "the longest drop can be replayed to its end" {
   expect announcement(tab) == "Once more, from the top!" and tab.is_visible("Play")
   tab.click("Previous wrap")
   expect announcement(tab) == "19-fold pause!"
+}
+
+test "on a screen that stalls, a replay moves on by a quarter of a second a frame" {
+  set_time_limit(2m)
+  tab = take_a_seat()
+  perform(tab, "Waist Arms Arms", -50)
+  tab.set_frame_rate(1)
+  tab.click("Replay")
+  var times: List<Text> = []
+  for _ in 0..20 {
+    time = listed(tab, selector: ".time")
+    if times.last() != time { times.push(time) }
+    wait(1s)
+  }
+
+  expect times == List.filled_by(16, frame => "{(0.25 * F64(frame)).to_fixed(2)} s") + ["3.93 s"]
+  expect tab.is_visible("Play")
+  expect announcement(tab) == "Once more, from the top! But what a double cartwheel!"
 }
