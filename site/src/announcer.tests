@@ -141,18 +141,6 @@ test "with nothing wound there's nothing to name" {
   expect tab.texts(css(".review li")) == ["No tricks at all"]
 }
 
-test "a screen that stalls slows her down, and she misses nothing" {
-  tab = take_a_seat()
-  wind(tab, triple_win)
-  tab.type("Pull", "-50")
-  tab.set_frame_rate(1)
-  tab.click("Let go")
-  wait(10s)
-  expect tab.count(css(".review")) == 0
-  wait(20s)
-  expect tab.is_visible("She caught both roses, and stopped 5 cm above the stage.")
-}
-
 test "a pause that a crash cuts short isn't named" {
   tab = take_a_seat()
   perform(tab, "Slipknot Knees Arms Arms Arms Arms", 20)

@@ -1,6 +1,7 @@
 // A close-up of the acrobat, on which the ribbon can be wound by hand.
 import browser
 import math { tau }
+import ./frame_clock { FrameClock }
 import ./motion/puppet { Puppet, pose_in, rotation_in, short_steps }
 import ./paint/doll { paint_doll }
 import ./paint/pen { Pen, color_of, fill, fresh, glow, placed }
@@ -70,10 +71,9 @@ fn animate(canvas: HTMLCanvasElement) {
   var wrap_count = show.rehearsal.cues.size
   var twirl_left = 0.0
   var cuts_seen = watching.cuts
-  var last_frame = await Window.next_frame()
+  var clock = await FrameClock.start()
   loop {
-    now = await Window.next_frame()
-    seconds = min(now - last_frame, 250.0) / 1000.0
+    seconds = await clock.next_frame()
 
     // She turns once on the spot as each wrap goes on.
     if show.rehearsal.cues.size == wrap_count + 1 { twirl_left = twirl_seconds }
@@ -82,7 +82,7 @@ fn animate(canvas: HTMLCanvasElement) {
       puppet = Puppet.posed(pose_in(show.drop), rotation_in(show.drop))
     }
 
-    (last_frame, wrap_count, cuts_seen) = (now, show.rehearsal.cues.size, watching.cuts)
+    (wrap_count, cuts_seen) = (show.rehearsal.cues.size, watching.cuts)
     for step in short_steps(seconds) {
       puppet.take_pose(pose_in(show.drop), twirl_left * 900.0, step)
       puppet.turn_to(rotation_in(show.drop), step)

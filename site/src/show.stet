@@ -1,5 +1,6 @@
 // The state of the show: the act, how she's wound and pulled, and the drop that's under way.
 import storage
+import ./frame_clock { FrameClock }
 import ./music_box
 import ./rules/acts { Act }
 import ./rules/drop { Drop, Pull, tick_seconds, widest_pull }
@@ -164,14 +165,10 @@ pub fn replay_or_review() {
 task fall {
   run while @is_falling and not watching.is_open
 
-  var last_frame = await Window.next_frame()
+  var clock = await FrameClock.start()
   var unspent = 0.0
   loop {
-    now = await Window.next_frame()
-
-    // A hidden tab gets no frames, so a long gap counts as a short one.
-    unspent += min(now - last_frame, 250.0) / 1000.0
-    last_frame = now
+    unspent += await clock.next_frame()
     before = copy @drop
     while unspent >= tick_seconds {
       unspent -= tick_seconds

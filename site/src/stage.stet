@@ -2,6 +2,7 @@
 // every frame.
 import browser
 import ./announcer { Announcer }
+import ./frame_clock { FrameClock }
 import ./motion/acrobat { Acrobat }
 import ./motion/petals { Petals }
 import ./paint/chalk { paint_last_try, paint_shortfall }
@@ -59,10 +60,9 @@ fn animate(canvas: HTMLCanvasElement) {
   var petals = Petals()
   var last_seen = show.drop
   var cuts_seen = watching.cuts
-  var last_frame = await Window.next_frame()
+  var clock = await FrameClock.start()
   loop {
-    now = await Window.next_frame()
-    seconds = min(now - last_frame, 250.0) / 1000.0
+    seconds = await clock.next_frame()
     if cuts_seen == watching.cuts {
       scatter_petals(edit petals, last_seen)
     } else {
@@ -70,7 +70,7 @@ fn animate(canvas: HTMLCanvasElement) {
       petals.clear()
     }
 
-    (last_frame, last_seen, cuts_seen) = (now, show.drop, watching.cuts)
+    (last_seen, cuts_seen) = (show.drop, watching.cuts)
     acrobat.follow(show.drop, seconds)
     petals.drift(seconds)
 

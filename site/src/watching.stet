@@ -1,4 +1,5 @@
 // The replay that's being watched. It reads the game in show.stet, and changes none of it.
+import ./frame_clock { FrameClock }
 import ./music_box
 import ./rules/recording { Recording }
 import ./rules/replay { Replay }
@@ -42,12 +43,8 @@ pub fn steer(control: pure fn(edit Replay)) {
 task play {
   run while @replay is some(watched) and watched.is_playing and not show.is_waiting
 
-  var last_frame = await Window.next_frame()
-  loop {
-    now = await Window.next_frame()
-    run_for(min(now - last_frame, 250.0) / 1000.0)
-    last_frame = now
-  }
+  var clock = await FrameClock.start()
+  loop { run_for(await clock.next_frame()) }
 }
 
 fn run_for(seconds: F64) {
