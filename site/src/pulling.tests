@@ -1,5 +1,8 @@
 import test_tabs { BrowserTab, role, wait }
-import ./audience { drag_her_to, has_her_waist_at, point_at, slide_finger_to, stage, take_a_seat, touch_at, touch_screen, wind }
+import ./audience {
+  drag_her_to, has_her_waist_at, point_at, slide_finger_to, stage, take_a_seat, touch_at,
+  touch_screen, wind,
+}
 
 with test_tabs
 
@@ -14,6 +17,8 @@ test "she follows the pointer, no further than 70 degrees, and falls when it's l
   expect tab.is_visible("Let go")
   tab.pointer_up()
   expect tab.is_visible("Hoist her up")
+  tab.reload()
+  expect tab.is_visible("45° left")
 }
 
 test "a click on the stage doesn't drop her" {

@@ -15,44 +15,53 @@ import ./rules/verdict { Stars, judge, landing_of }
 import ./rules/wrap { Wrap }
 import ./watching
 
-live saved = storage.slot("progress", Progress {})
-pub live progress = @saved.value
+live saved_progress = storage.slot("progress", Progress {})
+pub live progress = @saved_progress.value
 
-pub var act_number: Size = @saved.value.first_unwon()
+pub var act_number: Size = @saved_progress.value.first_unwon()
 pub live act = act_numbered(@act_number)
 
 // Each act keeps its own winding, from the first time that it's changed.
 live promptbook = storage.slot("promptbook", Promptbook {}, on.outside_change: follow_other_tab())
 
-live page =
+live saved_rehearsal =
   @promptbook.value.page_for(@act_number, @act.answer.perch) else opening(@act_number, @act)
-
-// The open act as it was before "Unwind all".
-var before_unwinding: Rehearsal? = none
-pub live can_undo = @before_unwinding is some(before) and @page.can_undo_clear(before)
 
 // Where a drag is holding her. It changes nothing until she's let go, so it can be called off.
 var held_at: Pull? = none
-pub live rehearsal = @page.pulled_to(@held_at else @page.pull)
 
-// This is none until she's let go, and stays after she has stopped.
-var performance: Drop? = none
-live replayed = watching.replay.map(replay => replay.drop())
-live shown = if @held_at is none { @replayed else @performance } else { none }
+// This is the rehearsal to show. It's the saved one, with the pull of any drag that's holding her.
+pub live rehearsal = @saved_rehearsal.pulled_to(@held_at else @saved_rehearsal.pull)
+
+// The open act as it was before "Unwind all".
+var before_unwinding: Rehearsal? = none
+pub live can_undo = @before_unwinding is some(before) and @saved_rehearsal.can_undo_clear(before)
+
+// The drop that she'd make if she were let go now, and what's forecast for it.
+live planned_drop = @rehearsal.drop(@act.roses)
+pub live path = @planned_drop.path()
+pub live landing = landing_of(@planned_drop.ribbon)
+
+// The drop that she's making or has made, from when she's let go until she's hoisted.
+var released_drop: Drop? = none
+
+// A drag has her waiting too. Any drop or replay that it interrupted is kept, out of sight.
+pub live is_waiting = @released_drop is none or @held_at is not none
+
+// This is the drop to show. In a replay it's the released one at an earlier moment.
+pub live drop = match @released_drop {
+  some(released) if not @is_waiting => watching.replay?.drop() else released
+  else => @planned_drop
+}
+
+pub live is_falling = not @is_waiting and not @drop.is_over()
+pub live verdict = judge(@drop, @act.request)
+pub live review = if watching.is_open { none } else { @verdict }
 
 // The last drop that she finished in the open act.
 var last_try: Recording? = none
 pub live last_path = if @last_try is some(recording) { recording.moments[0].path() } else { [] }
 pub live misses = if @last_try is some(recording) { misses_in(recording) } else { [] }
-
-live waiting = @rehearsal.drop(@act.roses)
-pub live drop = @shown else @waiting
-pub live is_waiting = @shown is none
-pub live is_falling = @shown is some(falling) and not falling.is_over()
-pub live path = @waiting.path()
-pub live landing = landing_of(@waiting.ribbon)
-pub live verdict = judge(@drop, @act.request)
-pub live review = if watching.is_open { none } else { @verdict }
 
 // The drop that's shown is always the one that's in the list, among the roses of the open act.
 tested claim @drop.ribbon.went_on == @rehearsal.cues.map(cue => cue.wrap)
@@ -60,7 +69,7 @@ tested claim @drop.pull == @rehearsal.pull and @drop.ribbon.perch == @act.answer
 tested claim @drop.roses.map(rose => rose.place) == @act.roses
 
 // A finished drop ends just as its recording does, and no other is ever replayed.
-tested claim if @performance is some(finished) and finished.is_over() {
+tested claim if @released_drop is some(finished) and finished.is_over() {
   @last_try is some(recording) and recording.last() == finished
 } else {
   not watching.is_open
@@ -103,8 +112,9 @@ fn rearrange(change: pure fn(edit Rehearsal)) -> ignorable Rehearsal {
 // A change that's made to this act in another tab brings her back up too, and may end the undo.
 fn follow_other_tab() {
   if not @can_undo { @before_unwinding = none }
-  begun = @performance else return
-  if begun.ribbon.went_on != @page.ribbon().went_on or begun.pull != @page.pull { hoist() }
+  released = @released_drop else return
+  is_rewound = released.ribbon.went_on != @saved_rehearsal.ribbon().went_on
+  if is_rewound or released.pull != @saved_rehearsal.pull { hoist() }
 }
 
 pub fn wind(wrap: Wrap) {
@@ -133,19 +143,26 @@ pub fn pull_to(degrees: Int) {
   rearrange(it => it.pull = within_range(degrees))
 }
 
+// A drag holds her aside, and then either lets her go or puts her back.
 pub fn hold_at(degrees: Int) { @held_at = within_range(degrees) }
 pub fn put_back() { @held_at = none }
 
 pub fn hoist() {
   watching.close()
-  @performance = none
+  @released_drop = none
 }
 
 pub fn let_go() {
   if not @is_waiting { return }
-  pull_to(@rehearsal.pull)
-  rearrange(it => it.count_drop())
-  @performance = @waiting
+
+  // If a drag is holding her, this is when its pull is saved.
+  pull = @held_at.take() else @saved_rehearsal.pull
+  rearrange(it => {
+    it.pull = pull
+    it.count_drop()
+  })
+
+  @released_drop = @planned_drop
 }
 
 pub fn let_go_or_hoist() {
@@ -172,12 +189,12 @@ task fall {
     before = copy @drop
     while unspent >= tick_seconds {
       unspent -= tick_seconds
-      if edit @performance is some(falling) { falling.tick() }
+      if edit @released_drop is some(falling) { falling.tick() }
     }
 
     music_box.play(tune.between(before, @drop))
     if @verdict is some(verdict) {
-      @last_try = Recording(@waiting)
+      @last_try = Recording(@planned_drop)
       take_a_bow(verdict.stars())
     }
   }
@@ -186,5 +203,5 @@ task fall {
 fn take_a_bow(stars: Stars) {
   music_box.play(tune.fanfare(stars))
   number = @act_number
-  if stars > 0 { @saved.change(it => it.record(number, stars)) }
+  if stars > 0 { @saved_progress.change(it => it.record(number, stars)) }
 }
