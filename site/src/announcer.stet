@@ -6,6 +6,7 @@ import ./double_click
 import ./rules/tricks
 import ./rules/verdict { Stars, Verdict }
 import ./show
+import ./watching
 import ./words
 
 // A line with more characters than this may not fit on one row.
@@ -54,7 +55,7 @@ pub view Review(verdict: Verdict) {
       <button class.primary={not verdict.is_a_success()} on.click={show.hoist()}>
         "Try again"
       </button>
-      <button id="replay" on.click={show.replay_or_review()}>"Replay"</button>
+      <button id="replay" on.click={watching.open(show.reviewed_try)}>"Replay"</button>
       if verdict.is_a_success() {
         <button class="primary" on.click={show.open_next_act()}>"Next act"</button>
       }

@@ -4,6 +4,7 @@ import ./music_box
 import ./pulling
 import ./rules/wrap { Wrap }
 import ./show
+import ./watching
 
 pub type Order = wind(Wrap) | unwind | pull(degrees: Int) | go | replay | mute
 
@@ -32,7 +33,7 @@ pub fn press(event: KeyEvent) {
     :unwind => if show.rehearsal.cues.last() is some(cue) { show.remove(cue.id) }
     :pull(degrees) => show.pull_to(show.rehearsal.pull + degrees)
     :go => show.let_go_or_hoist()
-    :replay => show.replay_or_review()
+    :replay => watching.open_or_go_back(show.reviewed_try)
     :mute => music_box.toggle()
   }
 }

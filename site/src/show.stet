@@ -61,6 +61,7 @@ pub live review = if watching.is_open { none } else { @verdict }
 // The last drop that she finished in the open act.
 var last_try: Recording? = none
 pub live last_path = if @last_try is some(recording) { recording.moments[0].path() } else { [] }
+pub live reviewed_try = if @review is none { none } else { @last_try }
 pub live misses = if @last_try is some(recording) { misses_in(recording) } else { [] }
 
 // The drop that's shown is always the one that's in the list, among the roses of the open act.
@@ -148,7 +149,7 @@ pub fn hold_at(degrees: Int) { @held_at = within_range(degrees) }
 pub fn put_back() { @held_at = none }
 
 pub fn hoist() {
-  watching.close()
+  watching.abandon()
   @released_drop = none
 }
 
@@ -169,14 +170,12 @@ pub fn let_go_or_hoist() {
   if @is_waiting { let_go() } else { hoist() }
 }
 
-pub fn replay_or_review() {
-  claim Storage.set never called and music_box.play never called
+// A fall and its replay both wait while a drag is holding her.
+task play_the_replay {
+  run while watching.is_playing and not @is_waiting
 
-  if watching.is_open {
-    watching.back_to_review()
-  } else if @review is not none and @last_try is some(recording) {
-    watching.open(recording)
-  }
+  var clock = await FrameClock.start()
+  loop { watching.run_for(await clock.next_frame()) }
 }
 
 task fall {
