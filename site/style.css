@@ -32,6 +32,11 @@ button.primary {
   &:hover { background: #e0233a }
 }
 
+/* The announcer's calls and the review both come in like this. */
+@keyframes pop {
+  from { opacity: 0; transform: scale(0.85) }
+}
+
 /* The stage is as large as the window's height allows, between two columns of the same height. */
 main {
   --stage-width: max(20rem, (100dvh - 6rem) * 1200 / 1080);

@@ -1,4 +1,3 @@
-import ./announcer { Review }
 import ./double_click { Shield }
 import ./help { HelpButton }
 import ./keys
@@ -7,6 +6,7 @@ import ./notes { Notes }
 import ./playbill { Placard, Playbill }
 import ./release { Release }
 import ./replay_controls { ReplayControls }
+import ./review { Review }
 import ./show
 import ./stage { Stage }
 import ./watching

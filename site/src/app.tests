@@ -1,8 +1,5 @@
 import test_tabs { BrowserTab, css, wait }
-import ./audience {
-  are_inside, choose_act, close_up, has_a_rose_at, has_her_waist_at, has_ribbon_at, paint_at, phone,
-  stage, take_a_seat, triple_win, wind,
-}
+import ./audience { are_inside, choose_act, close_up, has_a_rose_at, has_her_waist_at, has_ribbon_at, paint_at, phone, stage, take_a_seat, triple_win, wind }
 
 with test_tabs
 
