@@ -98,7 +98,7 @@ h1 {
   h1 { font-size: 1.625rem }
 }
 
-/* On a phone the stage stays in view while the controls scroll under it. */
+/* On a phone everything is in one column. */
 @media (width < 42rem) {
   main { grid-template-columns: minmax(0, 30rem); gap: 0.75rem; padding: 0.75rem 0.75rem 1.5rem }
   main > .winding { contain: none; min-height: 0 }
@@ -106,17 +106,18 @@ h1 {
   .house { display: contents }
 
   .theater {
-    position: sticky;
-    top: 0;
     z-index: 2;
     gap: 0.5rem;
     margin: -0.25rem -0.25rem 0;
     padding: 0.25rem 0.25rem 0.5rem;
     background: var(--darkness);
   }
+}
 
-  /* Here it would leave them no room. */
-  @media (height < 44rem) or (width < 20rem) {
-    .theater { position: relative }
-  }
+/* A phone's stage stays in view while the rest scrolls under it, unless that would leave the rest no
+   room. Only this rule has the sizes: notes.stet looks for `sticky`, and notes.css uses the height,
+   which is that of the stage and a replay's controls. */
+@media (20rem <= width < 42rem) and (height >= 44rem) {
+  .theater { position: sticky; top: 0 }
+  main { --sticky-height: calc(min(90vw, 29rem) + 10rem) }
 }

@@ -1,5 +1,8 @@
 import test_tabs { BrowserTab, css, wait }
-import ./audience { are_inside, choose_act, close_up, has_a_rose_at, has_her_waist_at, has_ribbon_at, paint_at, phone, stage, take_a_seat, triple_win, wind }
+import ./audience {
+  are_inside, choose_act, close_up, has_a_rose_at, has_her_waist_at, has_ribbon_at, page_top,
+  paint_at, phone, stage, take_a_seat, triple_win, wind, window_of,
+}
 
 with test_tabs
 
@@ -62,6 +65,19 @@ test "a phone's first screen has the act's title and showpiece, and all that's n
     == ["The Grand Finale", "The Second Thought: somersault, pause, reversal, twirl"]
   tab.resize(1280, 800)
   expect not tab.is_visible(css(".placard"))
+}
+
+test "the stage stays in view as the page scrolls, just on a phone that has room for that" {
+  set_time_limit(2m)
+  tab = take_a_seat()
+  for (width, height, stays) in [
+    (320, 704, true), (671, 704, true), (320, 703, false), (319, 704, false), (672, 704, false),
+  ] {
+    tab.resize(width, height)
+    tab.scroll_by(css(".release"), 0.0, 4000.0)
+    wait(400ms)
+    expect page_top(tab) < 0.0 and are_inside(tab, stage(), window_of(width, height)) == stays
+  }
 }
 
 test "once the window has been left, no canvas takes the mouse to be still pressed" {

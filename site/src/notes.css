@@ -31,7 +31,5 @@ button {
   button { min-height: 2.5rem }
 }
 
-/* This is the height of the stage and its controls, under which the notes scroll. */
-@media (20rem <= width < 42rem) and (height >= 44rem) {
-  .notes, button { scroll-margin-top: calc(min(90vw, 29rem) + 10rem) }
-}
+/* Where ../style.css keeps the stage in view, a note is scrolled clear of it. */
+.notes, button { scroll-margin-top: var(--sticky-height, 0) }

@@ -1,4 +1,5 @@
 // What went wrong in the drop that's being replayed. Each note leads to its moment.
+import browser
 import ./rules/replay { Replay }
 import ./show
 import ./watching
@@ -7,9 +8,11 @@ import ./words
 pub view Notes(replay: Replay) {
   live has_crashed = replay.recording.last().phase == :fallen
 
-  // Where the stage stays in view, the page may have been scrolled so that it hides the notes.
+  // Where ../style.css keeps the stage in view, the page may have been scrolled so that it hides
+  // the notes.
   task come_into_view {
-    if Window.matches_media("(20rem <= width < 42rem) and (height >= 44rem)") {
+    theater = document.query_selector(".theater") else return
+    if window.get_computed_style(theater).get_property_value("position") == "sticky" {
       Window.scroll_into_view("notes")
     }
   }

@@ -1,5 +1,8 @@
 import test_tabs { BrowserTab, css, wait }
-import ./audience { are_inside, fumble_the_finale, laptop, listed, paint_at, perform, phone, quadruple_win, rewind, stage, take_a_seat, time_and_announcement }
+import ./audience {
+  are_inside, fumble_the_finale, laptop, listed, paint_at, perform, phone, quadruple_win, rewind,
+  stage, take_a_seat, time_and_announcement,
+}
 
 with test_tabs
 

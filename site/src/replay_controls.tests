@@ -1,5 +1,9 @@
 import test_tabs { BrowserTab, css, role, wait }
-import ./audience { announcement, choose_act, finale_win, fumble_the_finale, has_a_rose_at, has_her_waist_at, is_inside, listed, perform, quadruple_win, rewind, stage, take_a_seat, time_and_announcement, touch_screen, window_of }
+import ./audience {
+  announcement, choose_act, finale_win, fumble_the_finale, has_a_rose_at, has_her_waist_at,
+  is_inside, listed, perform, quadruple_win, rewind, stage, take_a_seat, time_and_announcement,
+  touch_screen, window_of,
+}
 
 with test_tabs
 
