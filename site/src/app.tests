@@ -31,6 +31,20 @@ test "she falls to just above the stage, takes the roses with her, and leaves a 
   expect paint_at(tab, 817.0, 486.0).a > 60 and paint_at(tab, 817.0, 500.0).a == 0
 }
 
+test "all three canvases are painted again for a sharper screen" {
+  tab = take_a_seat()
+  widths = [1.0, 2.0].map(ratio => {
+    tab.resize(1280, 800, pixel_ratio: ratio)
+    wait(1s)
+    [1, 2, 3].map(layer => tab.attribute(css(".stage > canvas:nth-child({layer})"), "width"))
+  })
+
+  box = tab.bounding_box(stage())
+  for i, ratio in [1.0, 2.0] {
+    expect widths[i].all(pixels => pixels?.to_float() == some(box.width.round() * ratio))
+  }
+}
+
 test "turning the sound off is remembered" {
   tab = take_a_seat()
   tab.click("Sound is on")

@@ -3,24 +3,29 @@
 import browser
 import ./announcer { Announcer }
 import ./frame_clock { FrameClock }
-import ./motion/acrobat { Acrobat }
-import ./motion/petals { Petals }
-import ./paint/chalk { paint_last_try, paint_shortfall }
+import ./marks { paint_marks_behind_her, paint_marks_over_her }
 import ./paint/pen { fresh }
-import ./paint/performance { paint_marks, paint_performance }
+import ./paint/performance { paint_performance }
 import ./paint/proscenium { paint_proscenium }
 import ./paint/roses { paint_petals }
 import ./paint/scenery { paint_scenery }
 import ./pulling
+import ./puppetry { Puppetry }
 import ./rose_tags { RoseNumbers, Shortfalls }
 import ./rules/acts { Scene }
-import ./rules/drop { Drop }
 import ./rules/theater { height, width }
 import ./show
 import ./watching
 
 // The still canvases are painted again if the window moves to a sharper screen.
 var pixel_ratio = 1.0
+
+task watch_the_pixel_ratio {
+  loop {
+    _ = await Window.next_frame()
+    @pixel_ratio = window.device_pixel_ratio
+  }
+}
 
 pub view Stage() {
   <div id="stage" class="stage">
@@ -56,46 +61,15 @@ fn keep_proscenium(canvas: HTMLCanvasElement) {
 }
 
 fn animate(canvas: HTMLCanvasElement) {
-  var acrobat = Acrobat(show.drop)
-  var petals = Petals()
-  var last_seen = show.drop
-  var cuts_seen = watching.cuts
+  var puppetry = Puppetry()
   var clock = await FrameClock.start()
   loop {
     seconds = await clock.next_frame()
-    if cuts_seen == watching.cuts {
-      scatter_petals(edit petals, last_seen)
-    } else {
-      acrobat.cut_to(show.drop)
-      petals.clear()
-    }
-
-    (last_seen, cuts_seen) = (show.drop, watching.cuts)
-    acrobat.follow(show.drop, seconds)
-    petals.drift(seconds)
-
-    @pixel_ratio = window.device_pixel_ratio
+    puppetry.follow_the_show(seconds)
     pen = fresh(canvas, width, height) else return
-    if show.is_waiting { paint_last_try(pen, show.last_path) }
-    paint_marks(pen, show.drop, show.path, show.rehearsal.known_ticks(), show.is_waiting)
-    paint_performance(pen, show.drop, acrobat)
-    for miss in show.misses {
-      if watching.is_open and miss.moment == show.drop.ticks {
-        paint_shortfall(pen, acrobat.waist(), miss.place)
-      }
-    }
-
-    paint_petals(pen, petals.all)
+    paint_marks_behind_her(pen)
+    paint_performance(pen, show.drop, puppetry.acrobat)
+    paint_marks_over_her(pen, puppetry.acrobat.waist())
+    paint_petals(pen, puppetry.petals.all)
   }
-}
-
-fn scatter_petals(edit petals: Petals, last_seen: Drop) {
-  if show.is_waiting { petals.clear() }
-  for rose in show.drop.roses {
-    if rose.is_caught and not last_seen.roses.has(rose) { petals.burst(rose.place) }
-  }
-
-  verdict = show.verdict else return
-  if last_seen.is_over() or Window.matches_media("(prefers-reduced-motion: reduce)") { return }
-  petals.shower(50 * verdict.stars())
 }

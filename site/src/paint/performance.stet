@@ -1,27 +1,12 @@
-// Everything on the stage that moves.
+// The acrobat, her ribbon and the roses that she has still to catch.
 import ../motion/acrobat { Acrobat }
-import ../rules/drop { Drop, Step }
+import ../rules/drop { Drop }
 import ../rules/theater { floor, rigging }
 import ../rules/vector { at }
-import ../rules/verdict { landing_of }
-import ./chalk
 import ./doll { paint_doll }
 import ./pen { Pen, glow, oval }
 import ./ribbons { paint_ribbon, taut }
 import ./roses { paint_hung_rose }
-
-// The chalk goes behind her. Before she's let go it looks ahead, and afterward it looks back.
-pub fn paint_marks(pen: Pen, drop: Drop, path: [Step], known_ticks: Int, is_waiting: Bool) {
-  chalk.paint_band(pen)
-  if not is_waiting {
-    chalk.paint_trail(pen, path[..min(drop.ticks, path.size)])
-    return
-  }
-
-  chalk.paint_pull_range(pen, drop)
-  if drop.ribbon.wound() > 0 { chalk.paint_landing(pen, landing_of(drop.ribbon)) }
-  chalk.paint_forecast(pen, path, known_ticks, drop.roses.map(rose => rose.place))
-}
 
 pub fn paint_performance(pen: Pen, drop: Drop, acrobat: Acrobat) {
   glow(pen, acrobat.place, 230.0, "255 240 205", 0.26)
