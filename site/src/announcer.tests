@@ -1,5 +1,8 @@
 import test_tabs { BoundingBox, BrowserTab, css, role, wait }
-import ./audience { announcement, choose_act, finale_win, is_inside, perform, quadruple_win, replay_to_the_end, stage, take_a_seat, time_and_announcement, triple_win, wind, window_of }
+import ./audience {
+  announcement, choose_act, finale_win, is_inside, perform, quadruple_win, replay_to_the_end, stage,
+  take_a_seat, time_and_announcement, triple_win, wind, window_of,
+}
 
 with test_tabs
 

@@ -2,6 +2,7 @@
 import browser
 import math { tau }
 import ./frame_clock { FrameClock }
+import ./grip { one_pointer }
 import ./motion/puppet { Puppet, pose_in, rotation_in, short_steps }
 import ./paint/doll { paint_doll }
 import ./paint/pen { Pen, color_of, fill, fresh, glow, placed }
@@ -17,9 +18,7 @@ const height = 250.0
 const waist = Vector { x: 95.0, y: 125.0 }
 const twirl_seconds = 0.4
 
-data Grip { pointer: Int, hand: Hand }
-
-var grip: Grip? = none
+live grip = one_pointer<Hand>()
 var hovered: Wrap? = none
 
 pub view CloseUp() {
@@ -30,40 +29,29 @@ pub view CloseUp() {
     on.pointerdown={press(event)}
     on.pointermove={move(event)}
     on.pointerup={release(event)}
-    on.pointercancel={@grip = none}
+    on.pointercancel={@grip.release()}
     on.pointerleave={@hovered = none}
   ></canvas>
 }
 
 fn place_of(event: PointerEvent) -> Vector { at(event.x, event.y) * (width / event.width) - waist }
 
+// A second finger takes over here, where on the stage it's ignored.
 fn press(event: PointerEvent) {
-  if event.button == 0 {
-    @grip = Grip { pointer: event.id, hand: Hand(place_of(event)) }
-  }
+  if event.button == 0 { @grip.hold(event, Hand(place_of(event))) }
 }
 
 fn move(event: PointerEvent) {
   @hovered = part_at(place_of(event))
-  var held = @grip else return
-  if held.pointer != event.id { return }
-  if held.hand.move_to(place_of(event)) is some(wrap) { show.wind(wrap) }
-  @grip = held
+  var hand = @grip.held_by(event) else return
+  if hand.move_to(place_of(event)) is some(wrap) { show.wind(wrap) }
+  @grip.hold(event, hand)
 }
 
 fn release(event: PointerEvent) {
-  held = @grip else return
-  if held.pointer != event.id { return }
-  if held.hand.is_a_tap { show.wind(part_at(held.hand.place)) }
-  @grip = none
-}
-
-// A button that's let go in another window may never be reported.
-task cancel_on_leaving {
-  loop {
-    await Window.wait_for(["blur"])
-    @grip = none
-  }
+  hand = @grip.held_by(event) else return
+  if hand.is_a_tap { show.wind(part_at(hand.place)) }
+  @grip.release()
 }
 
 fn animate(canvas: HTMLCanvasElement) {
@@ -106,9 +94,9 @@ fn paint(pen: Pen, puppet: Puppet, twirl: F64) {
   pen.scale(twirl.cos(), 1)
   paint_doll(pen, Vector {}, puppet, show.drop.ribbon.still_on(), roses: show.drop.roses_caught())
   pen.restore()
-  if @grip is some(held) {
-    from = at(0.0, height_of(part_at(held.hand.place)))
-    paint_ribbon(pen, taut(from, held.hand.place), 5.0, 0.0)
+  if @grip.held is some(hand) {
+    from = at(0.0, height_of(part_at(hand.place)))
+    paint_ribbon(pen, taut(from, hand.place), 5.0, 0.0)
   }
 }
 

@@ -1,5 +1,7 @@
 import test_tabs { BrowserTab, wait }
-import ./audience { has_her_bodice_at, has_ribbon_at, listed, perform, point_at, take_a_seat, touch_at, wind }
+import ./audience {
+  has_her_bodice_at, has_ribbon_at, listed, perform, point_at, take_a_seat, touch_at, wind,
+}
 
 with test_tabs
 

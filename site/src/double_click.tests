@@ -1,5 +1,8 @@
 import test_tabs { BrowserTab, css, wait }
-import ./audience { all_that_is_saved, choose_act, page_top, perform, quadruple_win, take_a_seat, time_and_announcement }
+import ./audience {
+  all_that_is_saved, choose_act, page_top, perform, quadruple_win, take_a_seat,
+  time_and_announcement,
+}
 
 with test_tabs
 

@@ -1,5 +1,8 @@
 import test_tabs { BrowserTab, css, role, wait }
-import ./audience { are_inside, choose_act, finale_win, has_a_rose_at, laptop, listed, perform, phone, take_a_seat, triple_win, wind }
+import ./audience {
+  are_inside, choose_act, finale_win, has_a_rose_at, laptop, listed, perform, phone, take_a_seat,
+  triple_win, wind,
+}
 import ./rules/encore
 
 with test_tabs

@@ -1,73 +1,54 @@
 // Dragging her to one side with a mouse or a finger, and letting go.
+import ./grip { one_pointer }
+import ./rules/gestures { is_a_pull }
 import ./rules/theater { rigging, width }
 import ./rules/vector { Vector, at }
 import ./show
 
-// A press that moves fewer pixels than this is a slip, and doesn't let her go.
-const least_drag = 6.0
+// A press does nothing until it has become a pull, and then stays one.
+type Press = undecided(start: Vector) | pull
 
-// The browser lets a finger go up to this many pixels before it decides whether to scroll.
-pub const scroll_slop = 16.0
+live grip = one_pointer<Press>(on.leave: show.put_back())
 
-data Grip { pointer: Int, start: Vector, is_pulling: Bool = false }
-
-var grip: Grip? = none
-
-pub live is_pulling = @grip is some(held) and held.is_pulling
+pub live is_pulling = @grip.held is some(:pull)
 
 pub fn press(event: PointerEvent) {
   if event.button != 0 { return }
 
-  // A second finger is ignored. The same pointer starts afresh, in case its release was never
-  // heard.
-  if @grip is some(held) and held.pointer != event.id { return }
+  // A second finger is ignored here, where on the close-up it takes over.
+  if @grip.held is not none and @grip.held_by(event) is none { return }
   show.put_back()
-  @grip = Grip { pointer: event.id, start: at(event.x, event.y) }
+  @grip.hold(event, :undecided(at(event.x, event.y)))
 }
 
 pub fn drag(event: PointerEvent) {
-  held = @grip else return
-  may_yet_scroll = event.touch and at(event.x, event.y).distance_to(held.start) <= scroll_slop
-  if held.is_pulling or not may_yet_scroll { follow(held, event) }
+  match @grip.held_by(event) {
+    some(:undecided(start)) => pull_if_meant(start, event, false)
+    some(:pull) => pull_toward(event)
+    none => {}
+  }
 }
-
-fn follow(held: Grip, event: PointerEvent) {
-  pointer = at(event.x, event.y)
-  if held.pointer != event.id { return }
-  if not held.is_pulling and not begins_a_pull(pointer - held.start, event.touch) { return }
-  @grip = Grip { ..held, is_pulling: true }
-  toward = pointer * (width / event.width) - rigging
-  show.hold_at(toward.x.atan2(toward.y).to_degrees().round().to_int_clamped(-180, 180))
-}
-
-// A finger that goes up or down is about to scroll the page.
-fn begins_a_pull(shift: Vector, is_a_finger: Bool) -> Bool {
-  shift.length() >= least_drag and not (is_a_finger and shift.y.abs() > shift.x.abs())
-}
-
-expect begins_a_pull(at(0.0, 6.0), false) and not begins_a_pull(at(5.0, 0.0), false)
-expect begins_a_pull(at(-9.0, 8.0), true) and not begins_a_pull(at(8.0, -9.0), true)
 
 pub fn release(event: PointerEvent) {
-  held = @grip else return
-  if held.pointer != event.id { return }
-
-  // A finger that lifts didn't scroll, so even a short drag counts.
-  if not held.is_pulling { follow(held, event) }
+  held = @grip.held_by(event) else return
+  if held is :undecided(start) { pull_if_meant(start, event, true) }
   if @is_pulling { show.let_go() }
-  @grip = none
+  @grip.release()
 }
 
 // Puts her back where she was before the drag.
 pub fn cancel() {
   show.put_back()
-  @grip = none
+  @grip.release()
 }
 
-// A button that's let go in another window may never be reported.
-task cancel_on_leaving {
-  loop {
-    await Window.wait_for(["blur"])
-    cancel()
-  }
+fn pull_if_meant(start: Vector, event: PointerEvent, has_lifted: Bool) {
+  if not is_a_pull(at(event.x, event.y) - start, event.touch, has_lifted) { return }
+  @grip.hold(event, :pull)
+  pull_toward(event)
+}
+
+fn pull_toward(event: PointerEvent) {
+  toward = at(event.x, event.y) * (width / event.width) - rigging
+  show.hold_at(toward.x.atan2(toward.y).to_degrees().round().to_int_clamped(-180, 180))
 }

@@ -1,5 +1,8 @@
 import test_tabs { BrowserTab, role, wait }
-import ./audience { drag_her_to, has_her_waist_at, point_at, slide_finger_to, stage, take_a_seat, touch_at, touch_screen, wind }
+import ./audience {
+  drag_her_to, has_her_waist_at, point_at, slide_finger_to, stage, take_a_seat, touch_at,
+  touch_screen, wind,
+}
 
 with test_tabs
 

@@ -1,5 +1,8 @@
 import test_tabs { BoundingBox, BrowserTab, becomes_true, css, role, wait }
-import ./audience { announcement, are_inside, choose_act, finale_win, is_inside, listed, perform, quadruple_win, stage, start_a_drop, take_a_seat, touch_screen, triple_win }
+import ./audience {
+  announcement, are_inside, choose_act, finale_win, is_inside, listed, perform, quadruple_win,
+  stage, start_a_drop, take_a_seat, touch_screen, triple_win,
+}
 
 with test_tabs
 

@@ -1,6 +1,9 @@
 // A touch that scrolls the page does nothing else.
 import test_tabs { BrowserTab, css, role, wait }
-import ./audience { all_that_is_saved, announcement, choose_act, page_top, perform, quadruple_win, rewind, stage, start_a_drop, time_and_announcement, touch_screen, triple_win }
+import ./audience {
+  all_that_is_saved, announcement, choose_act, page_top, perform, quadruple_win, rewind, stage,
+  start_a_drop, time_and_announcement, touch_screen, triple_win,
+}
 
 with test_tabs
 

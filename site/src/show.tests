@@ -1,6 +1,8 @@
 import random
 import test_tabs { BrowserTab, role, wait }
-import ./audience { choose_act, drag_her_to, has_a_rose_at, listed, start_a_drop, take_a_seat, triple_win }
+import ./audience {
+  choose_act, drag_her_to, has_a_rose_at, listed, start_a_drop, take_a_seat, triple_win,
+}
 
 with test_tabs
 

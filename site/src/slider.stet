@@ -1,7 +1,7 @@
 // A slider that a scroll can safely start on. The browser's own jumps to a finger as it lands, so
 // what a touch asks for is held back until it has turned out to be a tap or a sideways drag.
 import browser
-import ./pulling { scroll_slop }
+import ./rules/gestures { works_a_slider }
 import ./rules/vector { Vector, at }
 
 data Undecided { start: Vector, asked_for: Int? = none }
@@ -22,11 +22,7 @@ pub view Slider(position: Int, on.slide: Int, on.grab, ...input) {
   fn decide(event: PointerEvent, has_lifted: Bool) {
     undecided = @touch else return
     shift = at(event.client_x, event.client_y) - undecided.start
-    is_sideways = shift.x.abs() - shift.y.abs() > scroll_slop
-
-    // A short drag is taken as a tap at its end.
-    is_a_tap = has_lifted and shift.y.abs() <= scroll_slop
-    if not is_sideways and not is_a_tap { return }
+    if not works_a_slider(shift, has_lifted) { return }
     @touch = none
     on.grab()
     if undecided.asked_for is some(number) { on.slide(number) }

@@ -1,5 +1,8 @@
 import test_tabs { BrowserTab, css, role, wait }
-import ./audience { all_that_is_saved, announcement, choose_act, drag_her_to, listed, perform, quadruple_win, rewind, take_a_seat, time_and_announcement, wind }
+import ./audience {
+  all_that_is_saved, announcement, choose_act, drag_her_to, listed, perform, quadruple_win, rewind,
+  take_a_seat, time_and_announcement, wind,
+}
 
 with test_tabs
 
