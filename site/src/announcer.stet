@@ -6,7 +6,7 @@ import ./words
 const longest_row = 42
 
 pub view Announcer() {
-  live line = words.announcement(show.drop, show.act.request, not show.is_waiting)
+  live line = words.announcement(show.drop, show.act.showpiece, not show.is_waiting)
 
   <p class="announcer" role="status">
     <span

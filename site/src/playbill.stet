@@ -88,8 +88,8 @@ view Goals() {
     <Goal is_met={@success is not none}>
       "Catch {words.all_roses(show.act.roses.size)}, and stop within {words.distance(widest_gap)} of the stage."
     </Goal>
-    <Goal is_met={@success?.has_request else false}>
-      "Do it with " <Request/> "."
+    <Goal is_met={@success?.has_showpiece else false}>
+      "Do it with " <ShowpieceMoves/> "."
     </Goal>
     <Goal is_met={@success?.is_by_a_whisker() else false}>
       "Do it by a whisker: {words.distance(whisker)} or less."
@@ -97,10 +97,10 @@ view Goals() {
   </ul>
 }
 
-view Request() {
-  <b>{show.act.request.title}</b>
+view ShowpieceMoves() {
+  <b>{show.act.showpiece.title}</b>
   ": "
-  for i, wrap in show.act.request.moves key i {
+  for i, wrap in show.act.showpiece.moves key i {
     if i > 0 { ", " }
     <span style.color={color_of(wrap)}>{move_name(wrap)}</span>
   }
@@ -111,7 +111,7 @@ view Request() {
 pub view Placard() {
   <div class="placard">
     <div class="title">{show.act.title}</div>
-    <div><Request/></div>
+    <div><ShowpieceMoves/></div>
   </div>
 }
 

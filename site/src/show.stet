@@ -55,7 +55,7 @@ pub live drop = match @released_drop {
 }
 
 pub live is_falling = not @is_waiting and not @drop.is_over()
-pub live verdict = judge(@drop, @act.request)
+pub live verdict = judge(@drop, @act.showpiece)
 pub live review = if watching.is_open { none } else { @verdict }
 
 // The last drop that she finished in the open act.

@@ -37,7 +37,7 @@ pub fn forecast(landing: Landing, is_over: Bool) -> Text {
   }
 }
 
-pub fn announcement(drop: Drop, request: Showpiece, is_let_go: Bool) -> Text {
+pub fn announcement(drop: Drop, showpiece: Showpiece, is_let_go: Bool) -> Text {
   // While she's in the air he calls what has come off, and before that he names no trick.
   spec is_in_the_air = drop.ticks > 0 and drop.phase is :unrolling | :paused(_) | :settling(_)
   claim if is_in_the_air and not drop.ribbon.came_off.is_empty() {
@@ -52,7 +52,7 @@ pub fn announcement(drop: Drop, request: Showpiece, is_let_go: Bool) -> Text {
   }
 
   // He cheers just when she has earned a star, so he never disagrees with the review.
-  spec is_a_win = judge(drop, request) is some(verdict) and verdict.stars() > 0
+  spec is_a_win = judge(drop, showpiece) is some(verdict) and verdict.stars() > 0
   claim result.starts_with("Voilà!") == is_a_win
 
   // When it's over he adds her best trick, if she has one, and nothing else.
@@ -66,7 +66,7 @@ pub fn announcement(drop: Drop, request: Showpiece, is_let_go: Bool) -> Text {
   // At the release he always asks for silence, even with no pull or no wraps.
   claim if is_let_go and drop.ticks == 0 and not drop.is_over() { result == "Silence, please…" }
 
-  if judge(drop, request) is some(verdict) { return last_word(verdict, tricks.best(drop.ribbon)) }
+  if judge(drop, showpiece) is some(verdict) { return last_word(verdict, tricks.best(drop.ribbon)) }
   if drop.ticks > 0 {
     return tricks.latest_call(drop.ribbon) else "And she's away!"
   }

@@ -1,7 +1,7 @@
 // The stagehand's chalk marks, which help the player to aim.
 import browser
 import ../rules/drop { Drop, Step, reach, widest_pull }
-import ../rules/theater { centimeters, floor, place_of, widest_gap }
+import ../rules/theater { centimeters, floor, place_of, rigging, widest_gap, width }
 import ../rules/vector { Vector, at }
 import ../rules/verdict { Landing }
 import ./pen { Pen, blend, color_of, cream, dot, gold, line, placed, stroke }
@@ -13,8 +13,8 @@ pub fn paint_band(pen: Pen) {
   top = floor - centimeters(widest_gap)
   pen.fill_style =
     blend(pen, at(0.0, top), at(0.0, floor), ["rgb(255 196 60 / 0.62)", "rgb(255 196 60 / 0.12)"])
-  pen.fill_rect(0, top, 1200, floor - top)
-  line(pen, [at(0.0, top), at(1200.0, top)], gold, 2.0)
+  pen.fill_rect(0, top, width, floor - top)
+  line(pen, [at(0.0, top), at(width, top)], gold, 2.0)
 }
 
 // A pair of slippers shows where her toes will stop.
@@ -25,7 +25,7 @@ pub fn paint_landing(pen: Pen, landing: Landing) {
     :on_the_stage => (0, "#ff6b6b")
   }
 
-  placed(pen, at(600.0, floor - centimeters(gap)), () => {
+  placed(pen, at(rigging.x, floor - centimeters(gap)), () => {
     stroke(pen, "M-46 0H46", color, 4.0)
     if landing == :on_the_stage {
       stroke(pen, "M-13-36l26 26M13-36l-26 26", color, 6.0)
@@ -100,8 +100,8 @@ pub fn paint_last_try(pen: Pen, path: [Step]) {
 
 // The gap between her and a rose that she missed. Its dark edge shows on any scenery.
 pub fn paint_shortfall(pen: Pen, waist: Vector, rose: Vector) {
-  for (color, width) in [("rgb(10 14 30 / 0.6)", 9.0), ("#ffffff", 5.0)] {
-    line(pen, [waist, rose], color, width)
-    for end in [waist, rose] { dot(pen, end, width / 2.0 + 4.0, color) }
+  for (color, breadth) in [("rgb(10 14 30 / 0.6)", 9.0), ("#ffffff", 5.0)] {
+    line(pen, [waist, rose], color, breadth)
+    for end in [waist, rose] { dot(pen, end, breadth / 2.0 + 4.0, color) }
   }
 }

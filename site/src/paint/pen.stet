@@ -12,9 +12,6 @@ pub const cream = "#fbf0d9"
 pub const ribbon_red = "#e8263a"
 pub const ribbon_shade = "#9c1024"
 
-pub const serif =
-  "'Iowan Old Style', 'Palatino Linotype', Palatino, Georgia, 'Liberation Serif', serif"
-
 // Each wrap has one color, on its button, in the list and along the chalk line.
 pub table color_of(wrap: Wrap) -> Literal {
   :arms  => "#ffd873"

@@ -74,11 +74,12 @@ fn lintel(pen: Pen) {
     }
   })
 
-  cut_out(pen, () => fill(pen, "M540 62C530-16 670-16 660 62Q600 84 540 62Z", gold))
+  crest = "M{rigging.x - 60.0} 62c-10-78 130-78 120 0q-60 22-120 0Z"
+  cut_out(pen, () => fill(pen, crest, gold))
   for i in -3..=3 {
     placed(
       pen,
-      at(600.0, 66.0),
+      at(rigging.x, 66.0),
       turn: F64(i) * 0.38,
       () => stroke(pen, "M0-14V-52", dark_gold, 3.0),
     )

@@ -2,7 +2,7 @@
 import browser
 import random
 import ../rules/acts { Scene }
-import ../rules/theater { height, width }
+import ../rules/theater { height, rigging, width }
 import ../rules/vector { Vector, at }
 import ./pen { Pen, blend, cut_out, dot, fill, glow, line, placed, stroke }
 
@@ -123,7 +123,7 @@ fn clouds(pen: Pen, color: Str) {
 fn hills(pen: Pen, top: F64, rise: F64, span: F64, color: Str) {
   var outline = "M0 {height}"
   for step in 0..=300 {
-    x = F64(step) * 4.0
+    x = width * F64(step) / 300.0
     outline += "L{x} {top + rise * (x / span + top).sin()}"
   }
 
@@ -140,7 +140,7 @@ fn boards(pen: Pen) {
   pen.fill_style = blend(pen, at(0.0, boards_begin), at(0.0, 1000.0), ["#5d3c22", "#b98549"])
   pen.fill_rect(0, boards_begin, width, height - boards_begin)
   for i in -12..=12 {
-    ends = [at(600.0 + F64(i) * 50.0, boards_begin), at(600.0 + F64(i) * 62.0, 1010.0)]
+    ends = [at(rigging.x + F64(i) * 50.0, boards_begin), at(rigging.x + F64(i) * 62.0, 1010.0)]
     line(pen, ends, "rgb(50 26 10 / 0.4)", 1.5)
   }
 }

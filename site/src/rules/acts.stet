@@ -25,7 +25,7 @@ pub data Act {
   title: Text,
   advice: Text,
   scene: Scene,
-  request: Showpiece,
+  showpiece: Showpiece,
   answer: Routine,
   roses: List<Vector>,
 }
@@ -36,11 +36,11 @@ fn act(
   title: Str,
   advice: Str,
   scene: Scene,
-  request: Showpiece,
+  showpiece: Showpiece,
   answer: Routine,
-  moments: [Int],
+  rose_percentages: [Int],
 ) -> Act {
-  Act { title, advice, scene, request, answer, roses: answer.places_at(moments) }
+  Act { title, advice, scene, showpiece, answer, roses: answer.places_at(rose_percentages) }
 }
 
 pub const program: List<Act> = [

@@ -3,7 +3,7 @@ import ./verdict
 test "every act can be won with three stars" {
   for one in program {
     drop = one.answer.drop(roses: one.roses).played_out()
-    expect verdict.judge(drop, one.request)?.stars() == some(3)
+    expect verdict.judge(drop, one.showpiece)?.stars() == some(3)
   }
 }
 

@@ -19,6 +19,10 @@ const settling_ticks = 240
 const gravity = 1500.0
 const air_drag = 0.1
 
+// No drop lasts longer than this, and only claims use it. `ticks_to_go` allows 100 ticks for each
+// millimeter of ribbon, and one more for each is plenty for her last swing.
+pub const most_ticks = 101 * ribbon_length
+
 // How far she's pulled aside, in degrees. Left is negative.
 pub type Pull = Int where -widest_pull <= it <= widest_pull
 
@@ -50,7 +54,7 @@ pub type Drop {
       and 1 <= left <= 84
   }
   // The count of ticks can't overflow.
-  claim 0 <= @ticks and @ticks + ticks_to_go(@phase, @ribbon) <= 101 * ribbon_length
+  claim 0 <= @ticks and @ticks + ticks_to_go(@phase, @ribbon) <= most_ticks
 
 spec fn has_just_shed(wrap: Wrap, before: Ribbon, after: Ribbon) -> Bool {
   after.came_off == before.came_off + [wrap]

@@ -19,10 +19,10 @@ pub fn act_numbered(number: Size) -> Act {
 
 fn encore(number: Size) -> Act {
   var chance = random.new(number)
-  request = Showpiece.all[chance.below(Showpiece.all.size)]
+  showpiece = Showpiece.all[chance.below(Showpiece.all.size)]
   rose_count = 3 + number % 3
   loop {
-    answer = improvise(request, edit chance) else continue
+    answer = improvise(showpiece, edit chance) else continue
     roses = answer.places_at(
       List.filled_by(rose_count, i => 18 + (i * 74 + chance.below(60)) / rose_count)
     )
@@ -31,7 +31,7 @@ fn encore(number: Size) -> Act {
       title: "Encore {number}",
       advice: "They won't go home! The stagehands have hung more roses.",
       scene: Scene.all[number % Scene.all.size],
-      request,
+      showpiece,
       answer,
       roses,
     }
@@ -39,16 +39,16 @@ fn encore(number: Size) -> Act {
 }
 
 // Puts other wraps round the showpiece. It's none if they overshoot the three-star landing.
-fn improvise(request: Showpiece, edit chance: random.Rng) -> Routine? {
+fn improvise(showpiece: Showpiece, edit chance: random.Rng) -> Routine? {
   var before = List<Wrap>(), after = List<Wrap>()
-  var gap = headroom - perch - length_of(request.moves)
+  var gap = headroom - perch - length_of(showpiece.moves)
   while gap > whisker {
     wrap = Wrap.all[chance.below(Wrap.all.size)]
     if chance.below(2) == 0 { before.push(wrap) } else { after.push(wrap) }
     gap -= wrap.length
   }
 
-  moves = before + request.moves + after
+  moves = before + showpiece.moves + after
   if gap <= 0 or moves.size > 11 { return none }
   side = if chance.below(2) == 0 { -1 } else { 1 }
   Routine { perch, pull: try Pull.of(side * (40 + 5 * chance.below(6))), moves }

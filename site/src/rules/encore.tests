@@ -3,7 +3,7 @@ import ./verdict
 test "every encore can be won with three stars, and is the same each time" (number: u16) {
   act = encore(number)
   drop = act.answer.drop(roses: act.roses).played_out()
-  expect verdict.judge(drop, act.request)?.stars() == some(3)
+  expect verdict.judge(drop, act.showpiece)?.stars() == some(3)
   expect act.roses.size >= 3 and act == encore(number)
 }
 
@@ -14,7 +14,7 @@ test "the encores follow the finale" {
 
 test "the first encore asks for The Boomerang, among four roses" {
   act = act_numbered(8)
-  expect act.request.title == "The Boomerang"
+  expect act.showpiece.title == "The Boomerang"
   expect act.roses.map(rose => (rose.x.round(), rose.y.round()))
     == [(456.0, 389.0), (352.0, 478.0), (438.0, 651.0), (230.0, 684.0)]
 }
@@ -22,8 +22,8 @@ test "the first encore asks for The Boomerang, among four roses" {
 fn deal_of(act: Act) -> Text {
   moves = act.answer.moves.map(wrap => wrap.name).join(" ")
   answer = "perch {act.answer.perch}, pull {act.answer.pull}, {moves}"
-  request = "{act.request.title}, {act.request.moves.map(wrap => wrap.name).join(" ")}"
-  "{act.title} | {request} | {answer} | {act.roses.map(rose => "{rose.x},{rose.y}").join(" ")}"
+  showpiece = "{act.showpiece.title}, {act.showpiece.moves.map(wrap => wrap.name).join(" ")}"
+  "{act.title} | {showpiece} | {answer} | {act.roses.map(rose => "{rose.x},{rose.y}").join(" ")}"
 }
 
 // Players' stars and windings are saved under these numbers. So if this fails, mend the code, and

@@ -1,7 +1,7 @@
 // What the player has set up for one act. Changing a wrap in the middle means winding her again
 // from the start, so the Ribbon is always made afresh from this list.
 import json { Json }
-import ./drop { Drop, Pull }
+import ./drop { Drop, Pull, most_ticks }
 import ./ribbon { Perch, Ribbon, ribbon_length }
 import ./tricks { Showpiece }
 import ./vector { Vector }
@@ -54,7 +54,7 @@ pub fn Rehearsal.pulled_to(self, pull: Pull) -> Rehearsal { Rehearsal { ..self, 
 pub fn Rehearsal.drop(self, roses: [Vector]) -> Drop { Drop(@ribbon(), @pull, roses: roses) }
 
 // From the player's list to the end of the drop.
-pub proof fn goes_as_rehearsed(rehearsal: Rehearsal, roses: [Vector], request: Showpiece) {
+pub proof fn goes_as_rehearsed(rehearsal: Rehearsal, roses: [Vector], showpiece: Showpiece) {
   spec end = rehearsal.drop(roses).played_out()
   spec (cues, off) = (rehearsal.cues, end.ribbon.came_off)
 
@@ -63,7 +63,7 @@ pub proof fn goes_as_rehearsed(rehearsal: Rehearsal, roses: [Vector], request: S
   claim end.phase == :fallen or off.size == cues.size
 
   // She lands where the forecast said before she was let go.
-  claim judge(end, request)?.landing == some(landing_of(rehearsal.ribbon()))
+  claim judge(end, showpiece)?.landing == some(landing_of(rehearsal.ribbon()))
 }
 
 // How much of her path the chalk line shows. It's two seconds at first, and each drop adds to it.
@@ -78,7 +78,7 @@ pub fn Rehearsal.count_drop(edit self) {
 
   // The chalk line never gets shorter, and grows for as long as there's any path left to show.
   claim @known_ticks() >= old @known_ticks()
-  claim if old @known_ticks() <= 101 * ribbon_length { @known_ticks() == old @known_ticks() + 150 }
+  claim if old @known_ticks() <= most_ticks { @known_ticks() == old @known_ticks() + 150 }
   claim identical(self, Rehearsal { ..old self, drops_made: @drops_made })
 
   if @drops_made < u32.max_value() { @drops_made += 1 }

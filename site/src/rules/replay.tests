@@ -30,7 +30,7 @@ test "a wrap that comes off just as she hits the stage makes one stop" {
 
 type Control = play | pause | slow | next_wrap | previous_wrap | slide(percent: u8) | wait(u8)
 
-// The model knows only the ticket's words, and lets her go afresh to see each moment.
+// The model shares nothing with Replay or Recording, and lets her go afresh to see each moment.
 fn after(start: Drop, ticks: Int) -> Drop {
   var drop = start
   for _ in 0..ticks { drop.tick() }

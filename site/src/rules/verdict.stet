@@ -32,18 +32,18 @@ pub fn landing_of(ribbon: Ribbon) -> Landing {
   }
 }
 
-pub data Verdict { landing: Landing, roses_missed: Size, has_request: Bool }
+pub data Verdict { landing: Landing, roses_missed: Size, has_showpiece: Bool }
 
 pub fn Verdict.is_a_success(self) -> Bool { @roses_missed == 0 and @landing is :just_above(_) }
 pub fn Verdict.is_by_a_whisker(self) -> Bool { @landing is :just_above(gap) and gap <= whisker }
 
 pub fn Verdict.stars(self) -> Stars {
   if not @is_a_success() { return 0 }
-  1 + (if @has_request { 1 } else { 0 }) + (if @is_by_a_whisker() { 1 } else { 0 })
+  1 + (if @has_showpiece { 1 } else { 0 }) + (if @is_by_a_whisker() { 1 } else { 0 })
 }
 
 // There's no verdict until she's still.
-pub fn judge(drop: Drop, request: Showpiece) -> Verdict? {
+pub fn judge(drop: Drop, showpiece: Showpiece) -> Verdict? {
   claim (result is none) == (drop.phase is :unrolling | :paused(_) | :settling(_))
 
   // She earns stars just when she has every rose, and is at rest within half a meter of the stage.
@@ -55,7 +55,7 @@ pub fn judge(drop: Drop, request: Showpiece) -> Verdict? {
   }
 
   // A success earns one more for the showpiece, and one more for stopping within 15 centimeters.
-  spec for_showpiece = if request.was_completed(drop.ribbon) { 1 } else { 0 }
+  spec for_showpiece = if showpiece.was_completed(drop.ribbon) { 1 } else { 0 }
   spec for_whisker = if headroom - drop.ribbon.above <= 150 { 1 } else { 0 }
   claim if result is some(verdict) and verdict.stars() > 0 {
     verdict.stars() == 1 + for_showpiece + for_whisker
@@ -64,7 +64,7 @@ pub fn judge(drop: Drop, request: Showpiece) -> Verdict? {
   // The playbill's three goals and the review's count of roses are read from these.
   claim if result is some(verdict) {
     verdict.is_a_success() == (verdict.stars() > 0)
-      and verdict.has_request == request.was_completed(drop.ribbon)
+      and verdict.has_showpiece == showpiece.was_completed(drop.ribbon)
       and verdict.is_by_a_whisker() == (drop.phase == :at_rest and for_whisker == 1)
       and verdict.roses_missed == drop.roses.size - drop.roses.count(rose => rose.is_caught)
   }
@@ -80,12 +80,12 @@ pub fn judge(drop: Drop, request: Showpiece) -> Verdict? {
 
   // A fall onto the stage is never applauded, and nor is a showpiece that she didn't finish.
   claim if result is some(verdict) and drop.phase == :fallen { verdict.stars() == 0 }
-  claim if result is some(verdict) and verdict.stars() == 3 { request.was_completed(drop.ribbon) }
+  claim if result is some(verdict) and verdict.stars() == 3 { showpiece.was_completed(drop.ribbon) }
 
   if not drop.is_over() { return none }
   Verdict {
     landing: if drop.phase == :fallen { :on_the_stage } else { landing_of(drop.ribbon) },
     roses_missed: drop.roses.count(rose => not rose.is_caught),
-    has_request: request.was_completed(drop.ribbon),
+    has_showpiece: showpiece.was_completed(drop.ribbon),
   }
 }

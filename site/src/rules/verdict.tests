@@ -6,11 +6,11 @@ import ./wrap { Wrap }
 // Three cartwheels straight down, which take 3.6 meters.
 fn verdict_from(
   perch: Perch,
-  request: Showpiece = :windmill,
+  showpiece: Showpiece = :windmill,
   rose: Vector = at(600.0, 600.0),
 ) -> Verdict {
   drop = Drop(Ribbon.wound_with(perch, [:arms, :arms, :arms]), 0, roses: [rose])
-  judge(drop.played_out(), request) else panic("the drop is over")
+  judge(drop.played_out(), showpiece) else panic("the drop is over")
 }
 
 test "the stars change at exactly the gaps that the page gives" {
@@ -21,9 +21,9 @@ test "the stars change at exactly the gaps that the page gives" {
   expect verdict_from(4250).landing == :on_the_stage
 }
 
-test "the crowd's request is worth one star, and a missed rose costs them all" {
-  expect verdict_from(4200, request: :funnel).stars() == 2
-  expect verdict_from(3800, request: :funnel).stars() == 1
+test "the act's showpiece is worth one star, and a missed rose costs them all" {
+  expect verdict_from(4200, showpiece: :funnel).stars() == 2
+  expect verdict_from(3800, showpiece: :funnel).stars() == 1
   expect verdict_from(4200, rose: at(200.0, 600.0)).stars() == 0
 }
 
