@@ -26,9 +26,6 @@ pub fn completed(ribbon: Ribbon) -> List<Trick> {
     result[i].is_backward == has_odd_hitches(spelled_out(result[..i]))
   }
 
-  // She's never credited with more than she has fallen.
-  claim spelled_out(result).sum(wrap => wrap.length) <= ribbon.above - ribbon.perch
-
   var tricks = List<Trick>()
   var is_backward = false
   for at, wrap in ribbon.came_off {

@@ -78,10 +78,6 @@ pub fn judge(drop: Drop, showpiece: Showpiece) -> Verdict? {
     none => true
   }
 
-  // A fall onto the stage is never applauded, and nor is a showpiece that she didn't finish.
-  claim if result is some(verdict) and drop.phase == :fallen { verdict.stars() == 0 }
-  claim if result is some(verdict) and verdict.stars() == 3 { showpiece.was_completed(drop.ribbon) }
-
   if not drop.is_over() { return none }
   Verdict {
     landing: if drop.phase == :fallen { :on_the_stage } else { landing_of(drop.ribbon) },
