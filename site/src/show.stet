@@ -61,8 +61,10 @@ pub live review = if watching.is_open { none } else { @verdict }
 // The last drop that she finished in the open act.
 var last_try: Recording? = none
 pub live last_path = if @last_try is some(recording) { recording.moments[0].path() } else { [] }
-pub live reviewed_try = if @review is none { none } else { @last_try }
 pub live misses = if @last_try is some(recording) { misses_in(recording) } else { [] }
+
+// It can be replayed only while its card is showing.
+pub live reviewed_try = if @review is none { none } else { @last_try }
 
 // The drop that's shown is always the one that's in the list, among the roses of the open act.
 tested claim @drop.ribbon.went_on == @rehearsal.cues.map(cue => cue.wrap)
