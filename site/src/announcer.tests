@@ -1,7 +1,7 @@
 import test_tabs { BoundingBox, BrowserTab, css, role, wait }
 import ./audience {
-  announcement, choose_act, finale_win, is_inside, perform, quadruple_win, replay_to_the_end, stage,
-  take_a_seat, time_and_announcement, triple_win, wind, window_of,
+  announcement, calls_during, choose_act, finale_win, is_inside, perform, quadruple_win,
+  replay_to_the_end, stage, take_a_seat, time_and_announcement, triple_win, wind, window_of,
 }
 
 with test_tabs
@@ -12,14 +12,7 @@ test "the announcer names each trick once it's complete, in the reverse of the w
   tab.set_frame_rate(10)
   wind(tab, "Arms Hitch Waist Knees Arms Arms")
   tab.click("Let go")
-  var calls = List<Text>()
-  for _ in 0..40 {
-    wait(100ms)
-    call = announcement(tab)
-    if calls.last() != call { calls.push(call) }
-  }
-
-  expect calls == [
+  expect calls_during(tab, 4s) == [
     "And she's away!", "Cartwheel!", "Double cartwheel!", "Somersault!", "Twirl! The Funnel!",
     "Reversal!", "Back cartwheel!",
   ]

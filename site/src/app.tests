@@ -1,10 +1,39 @@
-import test_tabs { BrowserTab, css, wait }
+import test_tabs { BrowserTab, becomes_true, css, role, wait }
 import ./audience {
-  are_inside, choose_act, close_up, has_a_rose_at, has_her_waist_at, has_ribbon_at, page_top,
-  paint_at, phone, stage, take_a_seat, triple_win, wind, window_of,
+  announcement, are_inside, calls_during, choose_act, close_up, has_a_rose_at, has_her_waist_at,
+  has_ribbon_at, page_top, paint_at, phone, stage, take_a_seat, triple_win, wind, window_of,
 }
 
 with test_tabs
+
+test "the README's example wins Act I, in the words that it gives" {
+  set_time_limit(2m)
+  tab = take_a_seat()
+  for wrap in ["Arms", "Arms", "Waist"] { tab.click(role(:button, wrap)) }
+  expect tab.is_visible("First Steps") and tab.is_visible("She'll stop 5 cm above the stage.")
+  for _ in 0..10 { tab.press(",") }
+  expect tab.is_visible("50° left")
+  tab.click("Let go")
+  expect becomes_true(1s, () => announcement(tab) != "Silence, please…")
+  expect calls_during(tab, 7s) == [
+    "And she's away!", "Twirl!", "Cartwheel!", "Double cartwheel!",
+    "Triple cartwheel! The Windmill!", "Quadruple cartwheel! The Windmill!", "Twirl!",
+    "Voilà! What a quadruple cartwheel!",
+  ]
+
+  expect tab.is_visible(role(:img, "3 of 3 stars"))
+  expect tab.texts(css(".review :is(h2, .summary, li, button)")) == [
+    "Bravissima!",
+    "She caught both roses, and stopped 5 cm above the stage.",
+    "Twirl",
+    "Quadruple cartwheel",
+    "Twirl",
+    "The Windmill",
+    "Try again",
+    "Replay",
+    "Next act",
+  ]
+}
 
 test "the roses are painted where the act has them" {
   tab = take_a_seat()

@@ -1,5 +1,7 @@
 // What the page's tests share.
-import test_tabs { BoundingBox, BrowserTab, TestColor, becomes_true, css, open_blank_tab, role }
+import test_tabs {
+  BoundingBox, BrowserTab, TestColor, becomes_true, css, open_blank_tab, role, wait,
+}
 
 // With a pull of 50° left, each of these wins Act I with three stars. They're named for their runs
 // of cartwheels, and the first is the prompter's.
@@ -74,6 +76,18 @@ pub fn replay_to_the_end(tab: BrowserTab) {
 }
 
 pub fn announcement(tab: BrowserTab) -> Text { listed(tab, selector: ".announcer") }
+
+// Each new thing that the announcer says, while this much time passes.
+pub fn calls_during(tab: BrowserTab, time: Duration) -> List<Text> {
+  var calls = List<Text>()
+  for _ in 0..time.ms() / 100 {
+    wait(100ms)
+    call = announcement(tab)
+    if calls.last() != call { calls.push(call) }
+  }
+
+  calls
+}
 
 pub fn time_and_announcement(tab: BrowserTab) -> Text {
   "{listed(tab, selector: ".time")}: {announcement(tab)}"
